@@ -1,0 +1,40 @@
+// Starts the server. Any number of copies can share the database. Its settings are HOST, PORT,
+// HOSTS, DATABASE_URL, ADMIN_NAME and ADMIN_PASSWORD.
+
+import cores
+import settings
+import system
+import server/config
+import server/db { Db }
+import server/http
+import server/session
+import server/session_sql
+import ./accounts
+import ./database
+
+fn add_routes(edit router: http.Router<Text>) {
+  accounts.add_routes(edit router)
+  router.health("/healthz", () => true)
+}
+
+pub fn main() {
+  system.private_file_modes()
+  host = settings.host("HOST") else "127.0.0.1"
+  port = settings.port("PORT") else 8080
+  http_config = http.Config { max_body: 65_536, staff_role: accounts.admin_role }
+
+  // Check the settings first, since a migration can't be undone.
+  http_config.validate(host)
+
+  // A run's parallel steps all write its row, so they queue for its lock. Serializable
+  // transactions would keep conflicting there.
+  var opened = db.open_from_settings(db.all_read_committed())
+  opened.migrate<database.Migrations>()
+  with Db = opened { accounts.add_first_admin() }
+
+  cores.each(config.core_count(port), _ => {
+    with Db = opened, session.Sessions = session_sql.in_db() {
+      http.serve(host, port, http_config, accounts.sign_in, http.json_errors, add_routes)
+    }
+  })
+}
