@@ -1,6 +1,10 @@
-// Engineers' accounts.
+// Engineers' accounts. Nobody signs themselves up, since a second account would let them approve
+// their own run.
+import json { Json }
+import server/account
 import server/auth
-import server/http { Anyone, NoLimit, Request, Response }
+import server/db { Tx }
+import server/http { Anyone, NoLimit, Request, Response, SignedIn, Staff }
 import server/members
 import server/members_sql
 import server/verbs { Verbs }
@@ -10,7 +14,15 @@ const accounts = members_sql.Accounts {}
 pub const admin_role = 1
 
 pub fn add_routes(edit router: http.Router<Text>) {
-  router.with(members.slow, group => group.write("POST /login", log_in))
+  router.write("POST /logout", log_out)
+  router.change("POST /engineers/:id/disable", disable)
+
+  // These hash a password, so they get a longer time limit.
+  router.with(members.slow, group => {
+    group.write("POST /login", log_in)
+    group.write("POST /password", change_password)
+    group.write("POST /engineers", add_engineer)
+  })
 }
 
 pub fn add_first_admin() {
@@ -24,4 +36,30 @@ pub fn sign_in(request: http.SignInRequest) -> auth.SignIn<Text> {
 // server/members limits the guessing of passwords itself.
 fn log_in(_: Anyone<NoLimit>, request: Request) -> Response {
   members.log_in_by_name(request, accounts)
+}
+
+fn log_out(caller: SignedIn<Text>, request: Request) -> Response {
+  members.log_out(request, caller, accounts)
+}
+
+data PasswordChange is Json { old_password: account.Password, password: account.Password }
+
+fn change_password(caller: SignedIn<Text>, request: Request, change: PasswordChange) -> Response {
+  PasswordChange { old_password, password } = change
+  members.new_password(request, caller, old_password, password, accounts, (_, member) => {
+    member.to_response()
+  })
+}
+
+data NewEngineer is Json { name: Text, password: account.Password }
+
+fn add_engineer(_: Staff<Text>, request: Request, new: NewEngineer) -> Response {
+  members.sign_up(request, members.Login(new.name, new.password), accounts, (_, member) => {
+    member.to_member().to_response(201)
+  })
+}
+
+// An account is never removed, so the record can always say whose it was.
+fn disable(admin: Staff<Text>, edit tx: Tx, id: Str) {
+  members.disable(edit tx, id, members.as_staff(admin), accounts)
 }

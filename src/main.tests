@@ -2,7 +2,7 @@
 import json
 import keys { FakeKeys }
 import server/db { Schema }
-import server/scenarios { Reply, anonymous }
+import server/scenarios { Reply, TestClient, anonymous, as_user }
 import server/test_db
 
 with scenarios
@@ -23,11 +23,56 @@ fn log_in(name: Str, password: Str) -> Reply {
   anonymous().post("/login", credentials(name, password))
 }
 
+fn signed_in(name: Str) -> TestClient {
+  as_user(name).with_login(log_in(name, "a long phrase of {name}"))
+}
+
+fn add_account(by: TestClient, name: Str) -> Reply {
+  by.post("/engineers", credentials(name, "a long phrase of {name}"))
+}
+
+fn engineer(name: Str) -> TestClient {
+  expect add_account(signed_in("root"), name).status() == 201
+  signed_in(name)
+}
+
 // ## Accounts
 
 test "the first admin logs in, but only with their password" {
   with_server(() => {
     expect log_in("root", "a guess at it").status() == 401
     expect not log_in("root", "a long phrase of root").text_at("token").is_empty()
+  })
+}
+
+test "only an admin adds an engineer" {
+  with_server(() => {
+    ann = engineer("ann")
+    expect add_account(ann, "puppet").status() == 403
+    expect add_account(anonymous(), "puppet").status() == 401
+    expect add_account(signed_in("root"), "ann").status() == 409
+  })
+}
+
+test "an engineer replaces the password that the admin gave them, and logs out" {
+  with_server(() => {
+    change = `{"old_password":"a long phrase of ann","password":"known to her alone"}`
+    expect engineer("ann").post("/password", change).status() == 200
+    expect log_in("ann", "a long phrase of ann").status() == 401
+
+    ann = as_user("ann").with_login(log_in("ann", "known to her alone"))
+    expect ann.post("/logout", "").status() == 204
+    expect ann.post("/logout", "").status() == 401
+  })
+}
+
+test "an engineer whom an admin disables is shut out" {
+  with_server(() => {
+    id = add_account(signed_in("root"), "ann").text_at("id")
+    ann = signed_in("ann")
+    expect engineer("bo").post("/engineers/{id}/disable", "").status() == 403
+    expect signed_in("root").post("/engineers/{id}/disable", "").status() == 204
+    expect ann.post("/logout", "").status() == 401
+    expect log_in("ann", "a long phrase of ann").status() == 403
   })
 }
