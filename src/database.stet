@@ -14,5 +14,6 @@ pub Migrations is db.Schema {
     members_sql.create_table,
     session_sql.create_table,
     idempotency_sql.create_table,
+    db.step("create_host", "create table host (name text primary key, simulation json not null)"),
   ]
 }

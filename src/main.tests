@@ -76,3 +76,21 @@ test "an engineer whom an admin disables is shut out" {
     expect log_in("ann", "a long phrase of ann").status() == 403
   })
 }
+
+// ## Hosts
+
+fn set_up_host(by: TestClient, name: Str, behavior: Str = `{}`) {
+  expect by.put("/hosts/{name}", behavior).status() == 204
+}
+
+test "a host is added, and then given a fault" {
+  with_server(() => {
+    ann = engineer("ann")
+    expect ann.get("/hosts/web-1").status() == 404
+    set_up_host(ann, "web-1")
+    set_up_host(ann, "web-1", `{"faults":[{"action":"drain","times":2}]}`)
+    expect ann.get("/hosts/web-1").int_at("behavior.faults.0.times") == 2
+    expect ann.get("/hosts").json_at("items") == `[{"name":"web-1"}]`
+    expect ann.put("/hosts/web-1", `{"delay_ms":-1}`).status() == 400
+  })
+}

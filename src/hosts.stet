@@ -1,0 +1,51 @@
+// Keeps the simulated hosts, and has their routes.
+import error
+import json { AsText, Json }
+import sql { Row }
+import server/db { Page, Tx }
+import server/http { SignedIn }
+import server/owned
+import server/tables
+import server/verbs { Verbs }
+import ./names { Name }
+import ./simulator { Behavior, Host }
+
+type Hosts {}
+Hosts is tables.Shared { name = "host" }
+
+data HostRow { name: Text, simulation: AsText<Host> }
+HostRow is Row { keyed_by = ["name"] }
+
+pub fn add_routes(edit router: http.Router<Text>) {
+  router.change("PUT /hosts/:name", set_up)
+  router.read("GET /hosts/:name", show)
+  router.read("GET /hosts", list)
+}
+
+// Adds the host if it's new. Its state is left alone, so a fault can be mended during a run.
+fn set_up(_: SignedIn<Text>, edit tx: Tx, name: Name, behavior: Behavior) {
+  tx.execute("""
+    insert into {Hosts.rows()} (name, simulation) values ({name}, {AsText(Host {})})
+    on conflict (name) do nothing
+    """)
+  change(edit tx, name, (edit host) => host.behavior = behavior)
+}
+
+// The host has to exist. None is ever removed.
+fn change<R>(edit tx: Tx, name: Str, edit_host: fn(edit Host) -> R) -> R {
+  row = tx.find_for_update<HostRow>(Hosts.rows(), name) else panic("a host is never removed")
+  var host = copy row.simulation.value
+  result = edit_host(edit host)
+  tx.save(Hosts.rows(), row, HostRow { name, simulation: AsText(host) })
+  result
+}
+
+fn show(_: SignedIn<Text>, name: Name) -> Host {
+  error.found(db.find<HostRow>(Hosts.rows(), name)).simulation.value
+}
+
+data Listed is Json, Row { name: Text }
+
+fn list(_: SignedIn<Text>, paging: owned.Wanted<100>) -> Page<Listed> {
+  db.page<Listed>(Hosts.rows(), "name", paging.page())
+}
