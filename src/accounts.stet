@@ -33,6 +33,12 @@ pub fn sign_in(request: http.SignInRequest) -> auth.SignIn<Text> {
   members_sql.identify_caller(request, accounts)
 }
 
+// No account is renamed or removed, so a name stands for one person for good, and records use it.
+pub fn name_of(edit tx: Tx, caller: SignedIn<Text>) -> Text {
+  tx.one<Text>("select name from {members_sql.member_names()} member where id = {caller.id}")
+    else panic("an account is never removed")
+}
+
 // server/members limits the guessing of passwords itself.
 fn log_in(_: Anyone<NoLimit>, request: Request) -> Response {
   members.log_in_by_name(request, accounts)
@@ -59,7 +65,6 @@ fn add_engineer(_: Staff<Text>, request: Request, new: NewEngineer) -> Response 
   })
 }
 
-// An account is never removed, so the record can always say whose it was.
 fn disable(admin: Staff<Text>, edit tx: Tx, id: Str) {
   members.disable(edit tx, id, members.as_staff(admin), accounts)
 }

@@ -15,5 +15,16 @@ pub Migrations is db.Schema {
     session_sql.create_table,
     idempotency_sql.create_table,
     db.step("create_host", "create table host (name text primary key, simulation json not null)"),
+    db.step(
+      "create_runbook",
+      """
+        create table runbook (
+          id bigserial primary key,
+          title text not null,
+          saved_by text not null,
+          saved_at timestamptz not null default now(),
+          plan json not null)
+        """,
+    ),
   ]
 }

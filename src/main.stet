@@ -11,11 +11,14 @@ import server/session
 import server/session_sql
 import ./accounts
 import ./database
+import ./errors
 import ./hosts
+import ./runbooks
 
 fn add_routes(edit router: http.Router<Text>) {
   accounts.add_routes(edit router)
   hosts.add_routes(edit router)
+  runbooks.add_routes(edit router)
   router.health("/healthz", () => true)
 }
 
@@ -36,7 +39,7 @@ pub fn main() {
 
   cores.each(config.core_count(port), _ => {
     with Db = opened, session.Sessions = session_sql.in_db() {
-      http.serve(host, port, http_config, accounts.sign_in, http.json_errors, add_routes)
+      http.serve(host, port, http_config, accounts.sign_in, errors.respond, add_routes)
     }
   })
 }

@@ -4,6 +4,9 @@ import keys { FakeKeys }
 import server/db { Schema }
 import server/scenarios { Reply, TestClient, anonymous, as_user }
 import server/test_db
+import ./names { Name }
+import ./plans { Step }
+import ./simulator { SetSetting }
 
 with scenarios
 
@@ -92,5 +95,45 @@ test "a host is added, and then given a fault" {
     expect ann.get("/hosts/web-1").int_at("behavior.faults.0.times") == 2
     expect ann.get("/hosts").json_at("items") == `[{"name":"web-1"}]`
     expect ann.put("/hosts/web-1", `{"delay_ms":-1}`).status() == 400
+  })
+}
+
+// ## Runbooks
+
+// A step that sets the setting of its own name, on the host that has the role "web".
+fn step(name: Name, needs: List<Name> = []) -> Step {
+  Step { name, host: "web", action: :set(SetSetting { setting: name, value: "on" }), needs }
+}
+
+fn save_runbook(by: TestClient, steps: [Step]) -> Reply {
+  by.post("/runbooks", json.object().put("title", "Restore the site").put("steps", steps).finish())
+}
+
+test "a runbook is saved, and shown with its steps in running order" {
+  with_server(() => {
+    ann = engineer("ann")
+    id = save_runbook(ann, [step("b", ["a"]), step("a")]).int_at("id")
+    shown = engineer("bo").get("/runbooks/{id}")
+    expect shown.json_at("steps") == json.encode([step("a"), step("b", ["a"])])
+    expect shown.text_at("saved_by") == "ann"
+    expect ann.get("/runbooks").text_at("items.0.title") == "Restore the site"
+    expect ann.get("/runbooks/{id + 1}").status() == 404
+  })
+}
+
+fn expect_refusal(reply: Reply, code: Str, names: Str) {
+  expect reply.status() == 422 and reply.text_at("code") == code
+  expect reply.json_at("names") == names
+}
+
+test "a runbook that can't be run isn't saved, and the error names the steps at fault" {
+  with_server(() => {
+    ann = engineer("ann")
+    cyclic = [step("a"), step("b", ["a", "d"]), step("c", ["b"]), step("d", ["c"])]
+    expect_refusal(save_runbook(ann, cyclic), "cycle", `["b","d","c"]`)
+    expect_refusal(save_runbook(ann, [step("a", ["b"])]), "unknown_step", `["b"]`)
+    expect_refusal(save_runbook(ann, [step("a"), step("a")]), "repeated_name", `["a"]`)
+    expect save_runbook(ann, []).status() == 400
+    expect ann.get("/runbooks").int_at("items.size") == 0
   })
 }

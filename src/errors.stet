@@ -1,0 +1,17 @@
+// Refusals that say which steps, roles or hosts they're about.
+import error
+import json
+import server/http { Request, Response }
+
+pub fn naming(code: Literal, message: Literal, names: [Text]) -> error.Error {
+  refusal = error.new(422, "{message}", code: "{code}")
+  error.with_sentence(refusal, message, names.map(name => ("name", name)))
+}
+
+// The library's usual response, with a list of `names` if the error has any.
+pub fn respond(request: Request, e: error.Error) -> Response {
+  (message, values) = e.sentence() else return http.json_errors(request, e)
+  names = values.map(((_, name)) => name)
+  body = json.object().put("error", message).put("code", e.code).put("names", names)
+  http.json(e.status, body.finish())
+}
