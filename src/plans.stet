@@ -8,7 +8,15 @@ pub const max_steps = 500
 
 // A step, as a team writes it. `host` is a role, such as "primary", which each run gives to one of
 // the hosts. `needs` names its prerequisites.
-pub data Step is Json { name: Name, host: Name, action: Action, needs: List<Name> = [] }
+pub data Step is Json {
+  name: Name,
+  host: Name,
+  action: Action,
+  needs: List<Name> = [],
+  max_attempts: MaxAttempts = 3,
+}
+
+pub type MaxAttempts = Int where 1 <= it <= 1_000
 
 pub type Steps = List<Step> where 1 <= it.size <= max_steps
 
