@@ -1,6 +1,7 @@
 // The tables.
 import server/db
 import server/idempotency_sql
+import server/jobs_sql
 import server/members_sql
 import server/session_sql
 
@@ -24,6 +25,21 @@ pub Migrations is db.Schema {
           saved_by text not null,
           saved_at timestamptz not null default now(),
           plan json not null)
+        """,
+    ),
+    jobs_sql.create_calls_table,
+    db.step(
+      "create_run",
+      """
+        create table run (
+          id bigserial primary key,
+          runbook_id bigint not null references runbook,
+          started_by text not null,
+          started_at timestamptz not null default now(),
+          hosts json not null,
+          state json not null,
+          status text not null);
+        create index run_by_status on run (status, id)
         """,
     ),
   ]

@@ -1,6 +1,7 @@
 // The rules of a run: what may happen next, given what has happened so far. It uses no port, and
 // only its methods can change a Run.
 import json { Json }
+import sql
 import ./plans { Plan }
 import ./simulator { Outcome }
 
@@ -123,6 +124,7 @@ pub fn Run.end(edit self, attempt: Attempt, outcome: Outcome) -> Stage {
 // ## Status
 
 pub type Status = running | succeeded | rolling_back | rolled_back
+pub Status is Json, sql.Row
 
 pub fn Run.status(self) -> Status {
   if @has_given_up() {
@@ -134,4 +136,19 @@ pub fn Run.status(self) -> Status {
 
 fn Run.is_acting(self) -> Bool {
   @progress.any(progress => progress.action.stage is :under_way)
+}
+
+// A step is `canceled` if another gave up before it could start, or be tried again.
+pub type StepStatus = waiting | running | retrying | completed | gave_up | canceled
+
+pub fn Run.step_status(self, step: Size) -> StepStatus {
+  action = @progress[step].action
+  match action.stage {
+    :idle if @has_given_up() => :canceled
+    :idle if action.has_started() => :retrying
+    :idle => :waiting
+    :under_way => :running
+    :succeeded => :completed
+    :gave_up => :gave_up
+  }
 }

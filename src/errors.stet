@@ -8,6 +8,10 @@ pub fn naming(code: Literal, message: Literal, names: [Text]) -> error.Error {
   error.with_sentence(refusal, message, names.map(name => ("name", name)))
 }
 
+pub fn refuse_any(code: Literal, message: Literal, names: [Text]) {
+  if not names.is_empty() { fail naming(code, message, names) }
+}
+
 // The library's usual response, with a list of `names` if the error has any.
 pub fn respond(request: Request, e: error.Error) -> Response {
   (message, values) = e.sentence() else return http.json_errors(request, e)

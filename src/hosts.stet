@@ -8,7 +8,7 @@ import server/owned
 import server/tables
 import server/verbs { Verbs }
 import ./names { Name }
-import ./simulator { Behavior, Host }
+import ./simulator { Action, Behavior, Host, Outcome }
 
 type Hosts {}
 Hosts is tables.Shared { name = "host" }
@@ -48,4 +48,22 @@ data Listed is Json, Row { name: Text }
 
 fn list(_: SignedIn<Text>, paging: owned.Wanted<100>) -> Page<Listed> {
   db.page<Listed>(Hosts.rows(), "name", paging.page())
+}
+
+// ## For runs
+
+// Returns those of `names` that no host has.
+pub fn missing(edit tx: Tx, names: [Text]) -> List<Text> {
+  found = tx.all<Text>("select name from {Hosts.rows()} where name = any({names})")
+  names.filter(name => not found.has(name))
+}
+
+// How long an action takes on this host.
+pub fn delay(edit tx: Tx, name: Str) -> Duration {
+  row = tx.find<HostRow>(Hosts.rows(), name) else panic("a host is never removed")
+  Duration.from_ms(row.simulation.value.behavior.delay_ms)
+}
+
+pub fn perform(edit tx: Tx, name: Str, action: Action) -> Outcome {
+  change(edit tx, name, (edit host) => host.perform(action))
 }

@@ -12,13 +12,17 @@ import server/session_sql
 import ./accounts
 import ./database
 import ./errors
+import ./executor
 import ./hosts
 import ./runbooks
+import ./runs
 
 fn add_routes(edit router: http.Router<Text>) {
   accounts.add_routes(edit router)
   hosts.add_routes(edit router)
   runbooks.add_routes(edit router)
+  runs.add_routes(edit router)
+  router.background(executor.run_jobs)
   router.health("/healthz", () => true)
 }
 

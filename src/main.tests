@@ -2,7 +2,7 @@
 import json
 import keys { FakeKeys }
 import server/db { Schema }
-import server/scenarios { Reply, TestClient, anonymous, as_user }
+import server/scenarios { Reply, TestClient, anonymous, as_user, becomes_true, wait }
 import server/test_db
 import ./names { Name }
 import ./plans { Step }
@@ -135,5 +135,73 @@ test "a runbook that can't be run isn't saved, and the error names the steps at 
     expect_refusal(save_runbook(ann, [step("a"), step("a")]), "repeated_name", `["a"]`)
     expect save_runbook(ann, []).status() == 400
     expect ann.get("/runbooks").int_at("items.size") == 0
+  })
+}
+
+// ## Runs
+
+// Returns an engineer, who has set up the host web-1.
+fn on_call(behavior: Str = `{}`) -> TestClient {
+  ann = engineer("ann")
+  set_up_host(ann, "web-1", behavior)
+  ann
+}
+
+fn post_run(by: TestClient, runbook_id: Int, cast: Str = `{"web":"web-1"}`) -> Reply {
+  by.post("/runs", "\{\"runbook_id\":{runbook_id},\"hosts\":{cast}}")
+}
+
+// Returns the run's path.
+fn start_run(by: TestClient, steps: [Step], cast: Str = `{"web":"web-1"}`) -> Text {
+  "/runs/{post_run(by, save_runbook(by, steps).int_at("id"), cast).int_at("id")}"
+}
+
+fn reaches(client: TestClient, run: Str, status: Str) -> Bool {
+  becomes_true(2m, () => client.get(run).text_at("status") == status)
+}
+
+fn step_statuses(client: TestClient, run: Str) -> Text {
+  shown = client.get(run)
+  List.filled_by(shown.int_at("steps.size"), i => shown.text_at("steps.{i}.status")).join(" ")
+}
+
+test "steps run side by side on the run's hosts, each once its prerequisites have completed" {
+  with_server(() => {
+    ann = on_call(`{"delay_ms":10000}`)
+    set_up_host(ann, "db-7")
+    steps = [step("a"), step("b"), Step { ..step("c", ["a", "b"]), host: "db" }]
+    run = start_run(ann, steps, `{"web":"web-1","db":"db-7"}`)
+    wait(8s)
+    expect step_statuses(ann, run) == "running running waiting"
+    expect ann.get("/hosts/db-7").json_at("state.settings") == `{}`
+
+    wait(5s)
+    expect step_statuses(ann, run) == "completed completed completed"
+    expect ann.get("/hosts/db-7").json_at("state.settings") == `{"c":"on"}`
+    expect ann.get("/runs?status=succeeded").text_at("items.0.started_by") == "ann"
+    expect ann.get("/runs?status=running").int_at("items.size") == 0
+  })
+}
+
+test "a step is retried until it succeeds, or has had all its attempts" {
+  with_server(() => {
+    ann = on_call(`{"faults":[{"action":"set","times":2},{"action":"drain"}]}`)
+    run = start_run(ann, [step("a"), Step { ..step("b", ["a"]), action: :drain }, step("c", ["b"])])
+    expect becomes_true(5s, () => step_statuses(ann, run) == "retrying waiting waiting")
+    expect reaches(ann, run, "rolled_back")
+    expect step_statuses(ann, run) == "completed gave_up canceled"
+    for i in 0..2 { expect ann.get(run).int_at("steps.{i}.attempts") == 3 }
+  })
+}
+
+test "a run needs a runbook, and a host for each of its roles" {
+  with_server(() => {
+    ann = on_call()
+    id = save_runbook(ann, [step("a")]).int_at("id")
+    expect post_run(ann, id + 1).text_at("code") == "unknown_runbook"
+    expect_refusal(post_run(ann, id, `{}`), "missing_role", `["web"]`)
+    expect_refusal(post_run(ann, id, `{"web":"web-1","db":"web-1"}`), "unknown_role", `["db"]`)
+    expect_refusal(post_run(ann, id, `{"web":"web-2"}`), "unknown_host", `["web-2"]`)
+    expect ann.get("/runs").int_at("items.size") == 0
   })
 }

@@ -57,3 +57,7 @@ fn show(_: SignedIn<Text>, edit tx: Tx, id: Int) -> Runbook {
 fn list(_: SignedIn<Text>, paging: owned.Wanted<100>) -> Page<Summary> {
   db.page<Summary>(Runbooks.rows(), "id desc", paging.page())
 }
+
+pub fn plan_of(edit tx: Tx, id: Int) -> Plan? {
+  tx.find<RunbookRow>(Runbooks.rows(), id)?.plan.value
+}

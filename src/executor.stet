@@ -1,0 +1,105 @@
+// Keeps the runs, and carries them out. Each task that's due has a job, which is added in the
+// transaction that made it due, so a crash can't leave a run with work and no job.
+import json { AsText, Json }
+import sql { Row }
+import server/db { Tx }
+import server/jobs
+import server/jobs_sql { Queue }
+import server/row
+import server/tables
+import ./engine { Attempt, Run, Status, Task }
+import ./hosts
+import ./plans { Plan }
+
+pub type Runs {}
+Runs is tables.Shared { name = "run" }
+
+pub fn runs() -> sql.Rows<Runs> { Runs.rows().read_only() }
+
+// The name of the host that has each of a runbook's roles.
+pub type Cast = Map<Text, Text>
+
+// `status` repeats the state's, so that a list of runs needn't read each one's state.
+pub data RunRow is Row { id: Int, hosts: AsText<Cast>, state: AsText<Run>, status: Status }
+
+pub fn RunRow.host_of(self, step: Size) -> Text {
+  @hosts.value.get(@state.value.plan.steps[step].host) else panic("a run has a host for each role")
+}
+
+// ## Changing a run
+
+// Returns the new run's id.
+pub fn start(edit tx: Tx, runbook_id: Int, take plan: Plan, cast: Cast, starter: Str) -> Int {
+  run = Run(plan)
+  started = row.required(tx.execute_one<RunRow>("""
+    insert into {Runs.rows()} (runbook_id, started_by, hosts, state, status)
+    values ({runbook_id}, {starter}, {AsText(cast)}, {AsText(run)}, {run.status()})
+    returning *
+    """))
+  for task in run.due_tasks() { schedule(edit tx, started, task) }
+  started.id
+}
+
+// `before` has to be locked.
+fn save(edit tx: Tx, before: RunRow, run: Run) {
+  tx.save(Runs.rows(), before, RunRow { ..before, state: AsText(run), status: run.status() })
+  for task in run.due_tasks() {
+    if not before.state.value.is_due(task) { schedule(edit tx, before, task) }
+  }
+}
+
+// ## Jobs
+
+data Work { run_id: Int, task: Task }
+Work is Json { is_saved = true }
+
+type Tasks {}
+
+Tasks is Queue<Text> {
+  name = "tasks"
+  Value = Work
+}
+
+fn schedule(edit tx: Tx, stored: RunRow, task: Task) {
+  wait = match task {
+    :begin(attempt) => engine.wait_before(attempt.number)
+    :end(attempt) => hosts.delay(edit tx, stored.host_of(attempt.step))
+  }
+
+  at = if wait > 0s { some(Clock.now() + wait) } else { none }
+  Tasks {}.add(edit tx, "{stored.id}", Work { run_id: stored.id, task }, at)
+}
+
+// A host's failure is an outcome, and the job that meets it is done. A job itself only fails if
+// the database does, which mustn't cost a step an attempt, so it's retried for good. A run's jobs
+// are short and all take its lock, so there's no gain in doing two at once.
+const job_options = jobs.Options {
+  waits: jobs.doubling(1s, 30s),
+  give_up: :not_ever,
+  max_concurrent_per_owner: 1,
+}
+
+pub fn run_jobs() {
+  Tasks {}.run_calls(:exact, (_: Text, job: jobs.Job<Work>) => do_work(job.value), job_options)
+}
+
+fn do_work(work: Work) { db.transaction(tx => carry_out(edit tx, work)) }
+
+fn carry_out(edit tx: Tx, work: Work) {
+  stored = tx.find_for_update<RunRow>(Runs.rows(), work.run_id) else panic("a run is never removed")
+  var run = copy stored.state.value
+
+  // The job is being repeated after a crash, or a step has given up since it was added.
+  if not run.is_due(work.task) { return }
+
+  match work.task {
+    :begin(attempt) => run.begin(attempt)
+    :end(attempt) => {
+      // The host changes in the transaction that saves the outcome, so neither happens alone.
+      action = run.plan.steps[attempt.step].action
+      _ = run.end(attempt, hosts.perform(edit tx, stored.host_of(attempt.step), action))
+    }
+  }
+
+  save(edit tx, stored, run)
+}

@@ -1,0 +1,88 @@
+// The routes for runs.
+import error
+import format
+import json { Json }
+import sql { Row }
+import server/db { Page, Tx }
+import server/http { Created, SignedIn }
+import server/owned
+import server/verbs { Verbs }
+import ./accounts
+import ./engine { Run, Status }
+import ./errors
+import ./executor { Cast, RunRow }
+import ./hosts
+import ./plans { Plan }
+import ./runbooks
+
+pub fn add_routes(edit router: http.Router<Text>) {
+  router.change("POST /runs", start)
+  router.query("GET /runs/:id", show)
+  router.read("GET /runs", list)
+}
+
+data NewRun is Json { runbook_id: Int, hosts: Cast }
+data Started is Json { id: Int }
+
+fn start(caller: SignedIn<Text>, edit tx: Tx, new: NewRun) -> Created<Started> {
+  plan = runbooks.plan_of(edit tx, new.runbook_id)
+    else fail error.new(422, "there's no such runbook", code: "unknown_runbook")
+  check_cast(edit tx, plan, new.hosts)
+  starter = accounts.name_of(edit tx, caller)
+  Created(Started { id: executor.start(edit tx, new.runbook_id, plan, new.hosts, starter) })
+}
+
+fn check_cast(edit tx: Tx, plan: Plan, cast: Cast) {
+  roles = Set.of(plan.steps.map(step => Text(step.host)))
+  errors.refuse_any(
+    "missing_role",
+    "these roles need hosts",
+    roles.keys().filter(role => not cast.has(role)),
+  )
+  errors.refuse_any(
+    "unknown_role",
+    "no step has these roles",
+    cast.keys().filter(role => not roles.has(role)),
+  )
+  errors.refuse_any(
+    "unknown_host",
+    "these hosts don't exist",
+    hosts.missing(edit tx, cast.values()),
+  )
+}
+
+data Summary is Json, Row {
+  id: Int,
+  runbook_id: Int,
+  started_by: Text,
+  started_at: Moment,
+  status: Status,
+}
+
+data Filter is http.Query { status: Status? = none }
+
+fn list(_: SignedIn<Text>, filter: Filter, paging: owned.Wanted<100>) -> Page<Summary> {
+  var rows = executor.runs()
+  if filter.status is some(status) { rows = rows.where("status = {status}") }
+  db.page<Summary>(rows, "id desc", paging.page())
+}
+
+data StepView { name: Text, host: Text, status: engine.StepStatus, attempts: Int }
+data RunView is Json { summary: format.Flat<Summary>, steps: List<StepView> }
+
+fn show(_: SignedIn<Text>, edit tx: Tx, id: Int) -> RunView {
+  summary = error.found(tx.find<Summary>(executor.runs(), id))
+  stored = error.found(tx.find<RunRow>(executor.runs(), id))
+  steps = List.filled_by(stored.state.value.progress.size, step => view_step(stored, step))
+  RunView { summary: format.Flat(summary), steps }
+}
+
+fn view_step(stored: RunRow, step: Size) -> StepView {
+  run = stored.state.value
+  StepView {
+    name: run.plan.steps[step].name,
+    host: stored.host_of(step),
+    status: run.step_status(step),
+    attempts: run.progress[step].action.attempts,
+  }
+}
