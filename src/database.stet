@@ -1,5 +1,6 @@
 // The tables.
 import server/db
+import server/db_rules
 import server/idempotency_sql
 import server/jobs_sql
 import server/members_sql
@@ -42,5 +43,23 @@ pub Migrations is db.Schema {
         create index run_by_status on run (status, id)
         """,
     ),
+    db.step(
+      "create_run_event",
+      """
+        create table run_event (
+          id bigserial primary key,
+          run_id bigint not null references run,
+          at timestamptz not null,
+          kind text not null,
+          engineer text,
+          step text,
+          host text,
+          action text,
+          attempt bigint);
+        create index run_event_by_run on run_event (run_id, id)
+        """,
+    ),
+    db_rules.on_update("events_never_change", "run_event", "false"),
+    db_rules.on_delete("events_are_kept", "run_event", "false"),
   ]
 }

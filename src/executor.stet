@@ -8,8 +8,10 @@ import server/jobs_sql { Queue }
 import server/row
 import server/tables
 import ./engine { Attempt, Run, Status, Task }
+import ./history { Event }
 import ./hosts
 import ./plans { Plan }
+import ./simulator
 
 pub type Runs {}
 Runs is tables.Shared { name = "run" }
@@ -37,15 +39,32 @@ pub fn start(edit tx: Tx, runbook_id: Int, take plan: Plan, cast: Cast, starter:
     returning *
     """))
   for task in run.due_tasks() { schedule(edit tx, started, task) }
+  event = Event { run_id: started.id, at: Clock.now(), kind: :run_started, engineer: starter }
+  history.record(edit tx, [event])
   started.id
 }
 
-// `before` has to be locked.
-fn save(edit tx: Tx, before: RunRow, run: Run) {
-  tx.save(Runs.rows(), before, RunRow { ..before, state: AsText(run), status: run.status() })
+// Saves a change to a run that's locked, with its events and the jobs that it makes due. Returns
+// all that it recorded.
+fn save(edit tx: Tx, before: RunRow, run: Run, take events: List<Event>) -> List<Event> {
+  status = run.status()
+  tx.save(Runs.rows(), before, RunRow { ..before, state: AsText(run), status })
   for task in run.due_tasks() {
     if not before.state.value.is_due(task) { schedule(edit tx, before, task) }
   }
+
+  if ending_of(status) is some(kind) {
+    events.push(Event { run_id: before.id, at: Clock.now(), kind })
+  }
+
+  history.record(edit tx, events)
+  events
+}
+
+table ending_of(status: Status) -> history.Kind? {
+  :succeeded                => :run_succeeded
+  :rolled_back              => :run_rolled_back
+  :running or :rolling_back => none
 }
 
 // ## Jobs
@@ -83,23 +102,44 @@ pub fn run_jobs() {
   Tasks {}.run_calls(:exact, (_: Text, job: jobs.Job<Work>) => do_work(job.value), job_options)
 }
 
-fn do_work(work: Work) { db.transaction(tx => carry_out(edit tx, work)) }
+fn do_work(work: Work) { history.log(db.transaction(tx => carry_out(edit tx, work))) }
 
-fn carry_out(edit tx: Tx, work: Work) {
+fn carry_out(edit tx: Tx, work: Work) -> List<Event> {
   stored = tx.find_for_update<RunRow>(Runs.rows(), work.run_id) else panic("a run is never removed")
   var run = copy stored.state.value
 
   // The job is being repeated after a crash, or a step has given up since it was added.
-  if not run.is_due(work.task) { return }
+  if not run.is_due(work.task) { return [] }
 
   match work.task {
-    :begin(attempt) => run.begin(attempt)
+    :begin(attempt) => {
+      run.begin(attempt)
+      save(edit tx, stored, run, [stored.event_of(attempt, :action_began)])
+    }
     :end(attempt) => {
       // The host changes in the transaction that saves the outcome, so neither happens alone.
       action = run.plan.steps[attempt.step].action
-      _ = run.end(attempt, hosts.perform(edit tx, stored.host_of(attempt.step), action))
+      stage = run.end(attempt, hosts.perform(edit tx, stored.host_of(attempt.step), action))
+      kinds: List<history.Kind> = match stage {
+        :succeeded => [:action_succeeded]
+        :gave_up => [:action_failed, :gave_up]
+        else => [:action_failed]
+      }
+
+      save(edit tx, stored, run, kinds.map(kind => stored.event_of(attempt, kind)))
     }
   }
+}
 
-  save(edit tx, stored, run)
+fn RunRow.event_of(self, attempt: Attempt, kind: history.Kind) -> Event {
+  step = @state.value.plan.steps[attempt.step]
+  Event {
+    run_id: @id,
+    at: Clock.now(),
+    kind,
+    step: step.name,
+    host: @host_of(attempt.step),
+    action: simulator.type_of(step.action),
+    attempt: attempt.number,
+  }
 }

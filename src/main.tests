@@ -2,8 +2,9 @@
 import json
 import keys { FakeKeys }
 import server/db { Schema }
-import server/scenarios { Reply, TestClient, anonymous, as_user, becomes_true, wait }
+import server/scenarios { Reply, TestClient, anonymous, as_user, becomes_true, checkpoint, wait }
 import server/test_db
+import ./history
 import ./names { Name }
 import ./plans { Step }
 import ./simulator { SetSetting }
@@ -203,5 +204,52 @@ test "a run needs a runbook, and a host for each of its roles" {
     expect_refusal(post_run(ann, id, `{"web":"web-1","db":"web-1"}`), "unknown_role", `["db"]`)
     expect_refusal(post_run(ann, id, `{"web":"web-2"}`), "unknown_host", `["web-2"]`)
     expect ann.get("/runs").int_at("items.size") == 0
+  })
+}
+
+// ## The record
+
+data Events is json.Json { items: List<history.Event> }
+
+fn events_of(client: TestClient, run: Str) -> List<history.Event> {
+  json.decode<Events>(client.get("{run}/events").body).items
+}
+
+// The run's events, as in "run_started ann, action_began a".
+fn story_of(client: TestClient, run: Str) -> Text {
+  events_of(client, run)
+    .map(
+      event => [Text(event.kind.name), event.step else "", event.engineer else ""]
+        .filter(word => not word.is_empty())
+        .join(" ")
+    )
+    .join(", ")
+}
+
+test "each attempt is recorded with its host and its times, and logged" {
+  with_server(() => {
+    ann = on_call(`{"delay_ms":10000,"faults":[{"action":"set","times":1}]}`)
+    since = checkpoint()
+    run = start_run(ann, [step("a")])
+    expect reaches(ann, run, "succeeded")
+    expect story_of(ann, run)
+      == "run_started ann, action_began a, action_failed a, action_began a, action_succeeded a, run_succeeded"
+
+    [_, _, _, began, ended, _] = events_of(ann, run) else panic("there are six")
+    expect ended.host == "web-1" and ended.action == :set and ended.attempt == 2
+    expect 10s <= ended.at - began.at < 12s
+    expect since.was_logged(`warn: action_failed run=1 step="a" host="web-1" action=set attempt=1`)
+    expect ann.get("/runs/2/events").status() == 404
+  })
+}
+
+test "a give-up is recorded and logged" {
+  with_server(() => {
+    ann = on_call(`{"faults":[{"action":"set"}]}`)
+    since = checkpoint()
+    run = start_run(ann, [Step { ..step("a"), max_attempts: 1 }])
+    expect reaches(ann, run, "rolled_back")
+    expect story_of(ann, run).ends_with("action_failed a, gave_up a, run_rolled_back")
+    expect since.was_logged(`error: gave_up run=1 step="a"`)
   })
 }

@@ -11,6 +11,7 @@ import ./accounts
 import ./engine { Run, Status }
 import ./errors
 import ./executor { Cast, RunRow }
+import ./history
 import ./hosts
 import ./plans { Plan }
 import ./runbooks
@@ -19,6 +20,7 @@ pub fn add_routes(edit router: http.Router<Text>) {
   router.change("POST /runs", start)
   router.query("GET /runs/:id", show)
   router.read("GET /runs", list)
+  router.query("GET /runs/:id/events", list_events)
 }
 
 data NewRun is Json { runbook_id: Int, hosts: Cast }
@@ -85,4 +87,14 @@ fn view_step(stored: RunRow, step: Size) -> StepView {
     status: run.step_status(step),
     attempts: run.progress[step].action.attempts,
   }
+}
+
+fn list_events(
+  _: SignedIn<Text>,
+  edit tx: Tx,
+  id: Int,
+  paging: owned.Wanted<1_000>,
+) -> Page<history.Entry> {
+  _ = error.found(tx.find<Summary>(executor.runs(), id))
+  history.page(edit tx, id, paging.page())
 }

@@ -1,5 +1,6 @@
 // A simulated host: what each action does to it, and how a rehearsal makes it fail.
 import json { Json }
+import sql
 import ./names { Name }
 
 pub type Action =
@@ -17,8 +18,9 @@ pub data SetSetting { setting: Name, value: Text }
 pub data UnsetSetting { setting: Name }
 
 pub type ActionType = drain | undrain | restart | set | unset | check_health
+pub ActionType is Json, sql.Row
 
-fn type_of(action: Action) -> ActionType {
+pub fn type_of(action: Action) -> ActionType {
   match action {
     :drain => :drain
     :undrain => :undrain

@@ -1,0 +1,57 @@
+// The record of each run, for a later review. Events are only ever added.
+import format
+import json { Json }
+import logging
+import sql { Row }
+import server/db { Page, Tx }
+import server/tables
+import ./simulator { ActionType }
+
+type Events {}
+Events is tables.Shared { name = "run_event" }
+
+pub table Kind     | level: logging.Level {
+  run_started      | :info
+  action_began     | :info
+  action_succeeded | :info
+  action_failed    | :warn
+  gave_up          | :error
+  run_succeeded    | :info
+  run_rolled_back  | :warn
+}
+
+pub Kind is Json, Row
+
+pub data Event is Json, Row {
+  run_id: Int,
+  at: Moment,
+  kind: Kind,
+  engineer: Text? = none,
+  step: Text? = none,
+  host: Text? = none,
+  action: ActionType? = none,
+  attempt: Int? = none,
+}
+
+// Call this in the change that the events describe. That holds the run's lock, so a run's events
+// are numbered in the order that they happened.
+pub fn record(edit tx: Tx, events: [Event]) { _ = tx.insert_all(Events.rows(), events) }
+
+pub data Entry is Json, Row { id: Int, event: format.Flat<Event> }
+
+pub fn page(edit tx: Tx, run_id: Int, wanted: db.PageRequest) -> Page<Entry> {
+  tx.page<Entry>(Events.rows().where("run_id = {run_id}"), "id", wanted)
+}
+
+// Call this once the events have been committed, since a transaction may be run twice.
+pub fn log(events: [Event]) {
+  for event in events {
+    var fields: List<(LogLine, LogLine)> = [("run", "{event.run_id}")]
+    if event.step is some(step) { fields.push(("step", "{step}")) }
+    if event.host is some(host) { fields.push(("host", "{host}")) }
+    if event.action is some(action) { fields.push(("action", "{action}")) }
+    if event.attempt is some(attempt) { fields.push(("attempt", "{attempt}")) }
+    if event.engineer is some(engineer) { fields.push(("engineer", "{engineer}")) }
+    logging.log(event.kind.level, "{event.kind}", fields)
+  }
+}
