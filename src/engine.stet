@@ -13,10 +13,14 @@ pub data Effort { stage: Stage = :idle, attempts: Size = 0 }
 
 fn Effort.has_started(self) -> Bool { @attempts > 0 or @stage is not :idle }
 
-pub data Progress { action: Effort = Effort {} }
+pub data Progress { approver: Text? = none, action: Effort = Effort {} }
 
 // Steps are known by their positions in the plan.
-pub type Run { pub readonly plan: Plan, pub readonly progress: List<Progress> }
+pub type Run {
+  pub readonly plan: Plan,
+  pub readonly starter: Text,
+  pub readonly progress: List<Progress>,
+}
   claim @progress.size == @plan.steps.size
 
   // A step never starts before all its prerequisites have completed.
@@ -25,6 +29,16 @@ pub type Run { pub readonly plan: Plan, pub readonly progress: List<Progress> }
       every need in @plan.prerequisites[step] { @progress[need].action.stage is :succeeded }
     }
   }
+
+  // A gated step never starts before its approval.
+  claim every step, progress in @progress {
+    if @plan.steps[step].is_gated and progress.action.has_started() {
+      progress.approver is not none
+    }
+  }
+
+  // Whoever started the run approves none of its gates.
+  claim every progress in @progress { progress.approver != some(@starter) }
 
   // Once a step has given up, no step starts, and none is tried again.
   claim every method {
@@ -37,8 +51,8 @@ pub type Run { pub readonly plan: Plan, pub readonly progress: List<Progress> }
 
 pub Run is Json { is_saved = true }
 
-pub fn Run.new(take plan: Plan) -> Run {
-  Run { progress: List.filled(plan.steps.size, Progress {}), plan }
+pub fn Run.new(take plan: Plan, starter: Str) -> Run {
+  Run { progress: List.filled(plan.steps.size, Progress {}), plan, starter }
 }
 
 // ## What's due
@@ -74,7 +88,13 @@ fn Run.next_task(self, step: Size) -> Task? {
   }
 }
 
-fn Run.may_begin(self, step: Size) -> Bool { @is_reached(step) and not @has_given_up() }
+fn Run.may_begin(self, step: Size) -> Bool {
+  @is_reached(step) and not @lacks_approval(step) and not @has_given_up()
+}
+
+fn Run.lacks_approval(self, step: Size) -> Bool {
+  @plan.steps[step].is_gated and @progress[step].approver is none
+}
 
 fn Run.is_reached(self, step: Size) -> Bool {
   @plan.prerequisites[step].all(need => @progress[need].action.stage is :succeeded)
@@ -95,6 +115,22 @@ pub table wait_before(number: Int) -> Duration {
 }
 
 // ## Changes
+
+pub type Refusal = own_run | not_gated | already_approved | given_up
+
+// A gate may be approved before the run reaches it.
+pub fn Run.approve(edit self, step: Size, approver: Str) {
+  require step < @progress.size
+  claim succeeds
+    == (approver != @starter and (old self).lacks_approval(step) and not (old self).has_given_up())
+  claim if succeeds { @progress[step].approver == approver } else { identical(self, old self) }
+
+  if approver == @starter { fail Refusal.own_run }
+  if not @plan.steps[step].is_gated { fail Refusal.not_gated }
+  if @progress[step].approver is not none { fail Refusal.already_approved }
+  if @has_given_up() { fail Refusal.given_up }
+  @progress[step].approver = approver
+}
 
 pub fn Run.begin(edit self, attempt: Attempt) {
   require @is_due(:begin(attempt))
@@ -123,7 +159,8 @@ pub fn Run.end(edit self, attempt: Attempt, outcome: Outcome) -> Stage {
 
 // ## Status
 
-pub type Status = running | succeeded | rolling_back | rolled_back
+// A run is `awaiting_approval` while any step waits only for its gate, though others may go on.
+pub type Status = running | awaiting_approval | succeeded | rolling_back | rolled_back
 pub Status is Json, sql.Row
 
 pub fn Run.status(self) -> Status {
@@ -131,21 +168,32 @@ pub fn Run.status(self) -> Status {
     return if @is_acting() { :rolling_back } else { :rolled_back }
   }
 
-  if @progress.all(progress => progress.action.stage is :succeeded) { :succeeded } else { :running }
+  if @progress.all(progress => progress.action.stage is :succeeded) { return :succeeded }
+  if any step in 0..@progress.size { @is_at_gate(step) } { :awaiting_approval } else { :running }
 }
+
+fn Run.is_at_gate(self, step: Size) -> Bool { @lacks_approval(step) and @is_reached(step) }
 
 fn Run.is_acting(self) -> Bool {
   @progress.any(progress => progress.action.stage is :under_way)
 }
 
 // A step is `canceled` if another gave up before it could start, or be tried again.
-pub type StepStatus = waiting | running | retrying | completed | gave_up | canceled
+pub type StepStatus =
+  | waiting
+  | awaiting_approval
+  | running
+  | retrying
+  | completed
+  | gave_up
+  | canceled
 
 pub fn Run.step_status(self, step: Size) -> StepStatus {
   action = @progress[step].action
   match action.stage {
     :idle if @has_given_up() => :canceled
     :idle if action.has_started() => :retrying
+    :idle if @is_at_gate(step) => :awaiting_approval
     :idle => :waiting
     :under_way => :running
     :succeeded => :completed

@@ -5,6 +5,10 @@ fn step(name: Name, needs: List<Name> = []) -> Step {
   Step { name, host: "web", action: :drain, needs, max_attempts: 2 }
 }
 
+fn gated(take inner: Step) -> Step { Step { ..inner, is_gated: true } }
+
+fn start(steps: [Step]) -> Run { Run(Plan(steps), "ann") }
+
 fn attempt(at: Size, number: Int = 1) -> Attempt { Attempt { step: at, number } }
 
 fn Run.make(edit self, made: Attempt, outcome: Outcome = :succeeded) {
@@ -13,7 +17,7 @@ fn Run.make(edit self, made: Attempt, outcome: Outcome = :succeeded) {
 }
 
 test "steps that don't need each other run side by side, and one that needs both waits" {
-  var run = Run(Plan([step("a"), step("b"), step("c", ["a", "b"])]))
+  var run = start([step("a"), step("b"), step("c", ["a", "b"])])
   expect run.due_tasks() == [:begin(attempt(0)), :begin(attempt(1))]
   run.begin(attempt(0))
   run.make(attempt(1))
@@ -25,7 +29,7 @@ test "steps that don't need each other run side by side, and one that needs both
 }
 
 test "a failed step is tried again, until it gives up" {
-  var run = Run(Plan([step("a"), step("b", ["a"])]))
+  var run = start([step("a"), step("b", ["a"])])
   run.make(attempt(0), :failed)
   expect run.due_tasks() == [:begin(attempt(0, 2))]
   expect not run.is_due(:begin(attempt(0))) and not run.is_due(:end(attempt(0)))
@@ -34,10 +38,34 @@ test "a failed step is tried again, until it gives up" {
 }
 
 test "after a give-up, an attempt that's under way ends, but nothing else begins" {
-  var run = Run(Plan([step("bad"), step("slow"), step("ready")]))
+  var run = start([step("bad"), step("slow"), step("ready")])
   run.begin(attempt(1))
   for number in 1..=2 { run.make(attempt(0, number), :failed) }
   expect run.status() == :rolling_back and run.due_tasks() == [:end(attempt(1))]
   _ = run.end(attempt(1), :failed)
   expect run.status() == :rolled_back and run.due_tasks().is_empty()
+}
+
+test "a gate holds its step until someone else approves it" {
+  var run = start([gated(step("a"))])
+  expect run.approve(0, "ann") fails :own_run
+  expect run.status() == :awaiting_approval and run.due_tasks().is_empty()
+  run.approve(0, "bo")
+  expect run.due_tasks() == [:begin(attempt(0))]
+  expect run.approve(0, "cy") fails :already_approved
+}
+
+test "a step that's approved early still waits for its prerequisites" {
+  var run = start([step("a"), gated(step("b", ["a"]))])
+  expect run.status() == :running
+  expect run.approve(0, "bo") fails :not_gated
+  run.approve(1, "bo")
+  expect run.due_tasks() == [:begin(attempt(0))]
+}
+
+test "no gate is approved after a give-up" {
+  var run = start([step("a"), gated(step("b"))])
+  for number in 1..=2 { run.make(attempt(0, number), :failed) }
+  expect run.approve(1, "bo") fails :given_up
+  expect run.status() == :rolled_back
 }

@@ -1,5 +1,6 @@
 // Keeps the runs, and carries them out. Each task that's due has a job, which is added in the
 // transaction that made it due, so a crash can't leave a run with work and no job.
+import error
 import json { AsText, Json }
 import sql { Row }
 import server/db { Tx }
@@ -32,7 +33,7 @@ pub fn RunRow.host_of(self, step: Size) -> Text {
 
 // Returns the new run's id.
 pub fn start(edit tx: Tx, runbook_id: Int, take plan: Plan, cast: Cast, starter: Str) -> Int {
-  run = Run(plan)
+  run = Run(plan, starter)
   started = row.required(tx.execute_one<RunRow>("""
     insert into {Runs.rows()} (runbook_id, started_by, hosts, state, status)
     values ({runbook_id}, {starter}, {AsText(cast)}, {AsText(run)}, {run.status()})
@@ -42,6 +43,25 @@ pub fn start(edit tx: Tx, runbook_id: Int, take plan: Plan, cast: Cast, starter:
   event = Event { run_id: started.id, at: Clock.now(), kind: :run_started, engineer: starter }
   history.record(edit tx, [event])
   started.id
+}
+
+// Returns the events to log.
+pub fn approve(edit tx: Tx, run_id: Int, step_name: Str, approver: Str) -> List<Event> {
+  stored = error.found(tx.find_for_update<RunRow>(Runs.rows(), run_id))
+  var run = copy stored.state.value
+  step = error.found(run.plan.steps.find_where(each => each.name == step_name))
+  run.approve(step, approver) catch refusal { fail error_for(refusal) }
+  event = Event { run_id, at: Clock.now(), kind: :approved, step: step_name, engineer: approver }
+  save(edit tx, stored, run, [event])
+}
+
+fn error_for(refusal: engine.Refusal) -> error.Error {
+  match refusal {
+    :own_run => error.forbidden("someone else has to approve your run", code: "own_run")
+    :not_gated => error.conflict("that step has no gate", code: "not_gated")
+    :already_approved => error.conflict("that step has been approved", code: "already_approved")
+    :given_up => error.conflict("a step of that run has given up", code: "given_up")
+  }
 }
 
 // Saves a change to a run that's locked, with its events and the jobs that it makes due. Returns
@@ -62,9 +82,9 @@ fn save(edit tx: Tx, before: RunRow, run: Run, take events: List<Event>) -> List
 }
 
 table ending_of(status: Status) -> history.Kind? {
-  :succeeded                => :run_succeeded
-  :rolled_back              => :run_rolled_back
-  :running or :rolling_back => none
+  :succeeded                                      => :run_succeeded
+  :rolled_back                                    => :run_rolled_back
+  :running or :awaiting_approval or :rolling_back => none
 }
 
 // ## Jobs

@@ -12,6 +12,7 @@ Events is tables.Shared { name = "run_event" }
 
 pub table Kind     | level: logging.Level {
   run_started      | :info
+  approved         | :info
   action_began     | :info
   action_succeeded | :info
   action_failed    | :warn

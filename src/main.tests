@@ -1,8 +1,11 @@
 // These tests run the real server beside an empty database, on a simulated network and clock.
 import json
 import keys { FakeKeys }
+import tasks
 import server/db { Schema }
-import server/scenarios { Reply, TestClient, anonymous, as_user, becomes_true, checkpoint, wait }
+import server/scenarios {
+  Reply, TestClient, anonymous, as_user, becomes_true, checkpoint, consistently, wait,
+}
 import server/test_db
 import ./history
 import ./names { Name }
@@ -251,5 +254,58 @@ test "a give-up is recorded and logged" {
     expect reaches(ann, run, "rolled_back")
     expect story_of(ann, run).ends_with("action_failed a, gave_up a, run_rolled_back")
     expect since.was_logged(`error: gave_up run=1 step="a"`)
+  })
+}
+
+// ## Gates
+
+fn gated(take inner: Step) -> Step { Step { ..inner, is_gated: true } }
+
+fn approve(by: TestClient, run: Str, name: Str) -> Reply {
+  by.post("{run}/steps/{name}/approve", "")
+}
+
+test "a run waits at a gate until a second person approves it" {
+  with_server(() => {
+    (ann, bo) = (on_call(), engineer("bo"))
+    run = start_run(ann, [step("a"), gated(step("b", ["a"]))])
+    expect reaches(ann, run, "awaiting_approval")
+    expect approve(ann, run, "b").status() == 403
+    shouting_ann = as_user("ann").with_login(log_in("ANN", "a long phrase of ann"))
+    expect approve(shouting_ann, run, "b").status() == 403
+    expect approve(bo, run, "a").text_at("code") == "not_gated"
+    expect approve(bo, run, "c").status() == 404
+    expect consistently(10s, () => step_statuses(ann, run) == "completed awaiting_approval")
+
+    since = checkpoint()
+    expect approve(bo, run, "b").status() == 204
+    expect reaches(ann, run, "succeeded")
+    expect ann.get(run).text_at("steps.1.approved_by") == "bo"
+    expect story_of(ann, run).contains("action_succeeded a, approved b bo, action_began b")
+    expect since.was_logged(`info: approved run=1 step="b" engineer="bo"`)
+  })
+}
+
+test "an admin can't approve their own run either" {
+  with_server(() => {
+    root = signed_in("root")
+    set_up_host(root, "web-1")
+    expect approve(root, start_run(root, [gated(step("a"))]), "a").text_at("code") == "own_run"
+  })
+}
+
+test "when several approve at once, each gate gets one approval and its step runs once" {
+  with_server(() => {
+    (ann, approvers) = (on_call(), [engineer("bo"), engineer("cy")])
+    run = start_run(ann, [gated(step("a")), gated(step("b"))])
+    statuses = simulate(only: [], () => {
+      tasks.map_index(4, i => approve(approvers[i % 2], run, ["a", "b"][i / 2]).status())
+    })
+
+    expect statuses[..2].sorted() == [204, 409] and statuses[2..].sorted() == [204, 409]
+    expect reaches(ann, run, "succeeded")
+    events = events_of(ann, run)
+    expect events.count(event => event.kind == :approved) == 2
+    expect events.count(event => event.kind == :action_succeeded) == 2
   })
 }

@@ -13,6 +13,7 @@ pub data Step is Json {
   host: Name,
   action: Action,
   needs: List<Name> = [],
+  is_gated: Bool = false,
   max_attempts: MaxAttempts = 3,
 }
 

@@ -13,11 +13,13 @@ import ./errors
 import ./executor { Cast, RunRow }
 import ./history
 import ./hosts
+import ./names { Name }
 import ./plans { Plan }
 import ./runbooks
 
 pub fn add_routes(edit router: http.Router<Text>) {
   router.change("POST /runs", start)
+  router.write("POST /runs/:id/steps/:step/approve", approve)
   router.query("GET /runs/:id", show)
   router.read("GET /runs", list)
   router.query("GET /runs/:id/events", list_events)
@@ -53,6 +55,15 @@ fn check_cast(edit tx: Tx, plan: Plan, cast: Cast) {
   )
 }
 
+fn approve(caller: SignedIn<Text>, id: Int, step: Name) {
+  events = db.transaction(tx => {
+    approver = accounts.name_of(edit tx, caller)
+    executor.approve(edit tx, id, step, approver)
+  })
+
+  history.log(events)
+}
+
 data Summary is Json, Row {
   id: Int,
   runbook_id: Int,
@@ -69,7 +80,14 @@ fn list(_: SignedIn<Text>, filter: Filter, paging: owned.Wanted<100>) -> Page<Su
   db.page<Summary>(rows, "id desc", paging.page())
 }
 
-data StepView { name: Text, host: Text, status: engine.StepStatus, attempts: Int }
+data StepView {
+  name: Text,
+  host: Text,
+  status: engine.StepStatus,
+  attempts: Int,
+  approved_by: Text?,
+}
+
 data RunView is Json { summary: format.Flat<Summary>, steps: List<StepView> }
 
 fn show(_: SignedIn<Text>, edit tx: Tx, id: Int) -> RunView {
@@ -86,6 +104,7 @@ fn view_step(stored: RunRow, step: Size) -> StepView {
     host: stored.host_of(step),
     status: run.step_status(step),
     attempts: run.progress[step].action.attempts,
+    approved_by: run.progress[step].approver,
   }
 }
 
