@@ -3,9 +3,11 @@
 import json { Json }
 import sql
 import ./plans { Plan }
-import ./simulator { Outcome }
+import ./simulator { Action, Outcome }
 
-// An action is `idle` before its first attempt, and between attempts.
+pub type Phase = action | compensation
+
+// An action or a compensation is `idle` before its first attempt, and between attempts.
 pub type Stage = idle | under_way | succeeded | gave_up
 
 // `attempts` counts those that have begun.
@@ -13,15 +15,35 @@ pub data Effort { stage: Stage = :idle, attempts: Size = 0 }
 
 fn Effort.has_started(self) -> Bool { @attempts > 0 or @stage is not :idle }
 
-pub data Progress { approver: Text? = none, action: Effort = Effort {} }
+pub data Progress {
+  approver: Text? = none,
+  action: Effort = Effort {},
+  compensation: Effort = Effort {},
+}
 
-// Steps are known by their positions in the plan.
+fn Progress.effort(self, phase: Phase) -> Effort {
+  match phase {
+    :action => @action
+    :compensation => @compensation
+  }
+}
+
+// Steps are known by their positions in the plan. `completed` lists them in the order that they
+// completed.
 pub type Run {
   pub readonly plan: Plan,
   pub readonly starter: Text,
   pub readonly progress: List<Progress>,
+  completed: List<Size> = [],
 }
   claim @progress.size == @plan.steps.size
+  claim every step in @completed {
+    step < @progress.size and @progress[step].action.stage is :succeeded
+  }
+  // allow(slow-guard): a runbook has at most 500 steps
+  claim every step, progress in @progress {
+    if progress.action.stage is :succeeded { @completed.count(each => each == step) == 1 }
+  }
 
   // A step never starts before all its prerequisites have completed.
   claim every step, progress in @progress {
@@ -49,6 +71,41 @@ pub type Run {
     }
   }
 
+  // A compensation only runs for a step that completed, after a give-up, when no action is under
+  // way. It never gives up itself.
+  // allow(slow-guard): a runbook has at most 500 steps
+  claim every step, progress in @progress {
+    if progress.compensation.has_started() {
+      progress.action.stage is :succeeded
+        and @plan.steps[step].compensation is not none
+        and progress.compensation.stage is not :gave_up
+        and (any other in @progress { other.action.stage is :gave_up })
+        and (every other in @progress { other.action.stage is not :under_way })
+    }
+  }
+
+  // A compensation never starts until those of all the steps that completed later have succeeded.
+  // allow(slow-guard): a runbook has at most 500 steps
+  claim every i, earlier in @completed {
+    if @progress[earlier].compensation.has_started() {
+      every j, later in @completed {
+        if i < j and @plan.steps[later].compensation is not none {
+          @progress[later].compensation.stage is :succeeded
+        }
+      }
+    }
+  }
+
+  // An action or a compensation that has succeeded is never tried again.
+  claim every method {
+    every step, was in old @progress {
+      (if was.action.stage is :succeeded { @progress[step].action == was.action })
+        and (if was.compensation.stage is :succeeded {
+          @progress[step].compensation == was.compensation
+        })
+    }
+  }
+
 pub Run is Json { is_saved = true }
 
 pub fn Run.new(take plan: Plan, starter: Str) -> Run {
@@ -57,8 +114,8 @@ pub fn Run.new(take plan: Plan, starter: Str) -> Run {
 
 // ## What's due
 
-// A step's attempts are numbered from 1.
-pub data Attempt { step: Size, number: Int }
+// The attempts at an action or a compensation are numbered from 1.
+pub data Attempt { step: Size, phase: Phase, number: Int }
 
 // A task is due until it's been done, and then never again, so a repeat of one can be told.
 pub type Task = begin(Attempt) | end(Attempt)
@@ -66,7 +123,8 @@ pub type Task = begin(Attempt) | end(Attempt)
 pub fn Run.due_tasks(self) -> List<Task> {
   var tasks = List<Task>()
   for step in 0..@progress.size {
-    if @next_task(step) is some(task) { tasks.push(task) }
+    if @next_task(step, :action) is some(task) { tasks.push(task) }
+    if @next_task(step, :compensation) is some(task) { tasks.push(task) }
   }
 
   tasks
@@ -75,21 +133,36 @@ pub fn Run.due_tasks(self) -> List<Task> {
 pub fn Run.is_due(self, task: Task) -> Bool {
   match task {
     :begin(attempt) | :end(attempt) =>
-      attempt.step < @progress.size and @next_task(attempt.step) == task
+      attempt.step < @progress.size and @next_task(attempt.step, attempt.phase) == task
   }
 }
 
-fn Run.next_task(self, step: Size) -> Task? {
-  effort = @progress[step].action
+fn Run.next_task(self, step: Size, phase: Phase) -> Task? {
+  effort = @progress[step].effort(phase)
   match effort.stage {
-    :idle if @may_begin(step) => :begin(Attempt { step, number: effort.attempts + 1 })
-    :under_way => :end(Attempt { step, number: effort.attempts })
+    :idle if @may_begin(step, phase) => :begin(Attempt { step, phase, number: effort.attempts + 1 })
+    :under_way => :end(Attempt { step, phase, number: effort.attempts })
     else => none
   }
 }
 
-fn Run.may_begin(self, step: Size) -> Bool {
-  @is_reached(step) and not @lacks_approval(step) and not @has_given_up()
+fn Run.may_begin(self, step: Size, phase: Phase) -> Bool {
+  match phase {
+    :action => @is_reached(step) and not @lacks_approval(step) and not @has_given_up()
+    // An action that's under way may yet complete, and would then be the first to undo.
+    :compensation => @has_given_up() and not @is_acting() and @next_to_undo() == step
+  }
+}
+
+fn Run.next_to_undo(self) -> Size? {
+  @completed.last_where(step => {
+    @plan.steps[step].compensation is not none
+      and @progress[step].compensation.stage is not :succeeded
+  })
+}
+
+fn Run.is_acting(self) -> Bool {
+  @progress.any(progress => progress.action.stage is :under_way)
 }
 
 fn Run.lacks_approval(self, step: Size) -> Bool {
@@ -102,6 +175,15 @@ fn Run.is_reached(self, step: Size) -> Bool {
 
 pub fn Run.has_given_up(self) -> Bool {
   @progress.any(progress => progress.action.stage is :gave_up)
+}
+
+// What the host is asked to do.
+pub fn Run.action_of(self, attempt: Attempt) -> Action {
+  step = @plan.steps[attempt.step]
+  match attempt.phase {
+    :action => step.action
+    :compensation => step.compensation else panic("only a step that has a compensation is undone")
+  }
 }
 
 // How long to wait before an attempt begins.
@@ -136,24 +218,43 @@ pub fn Run.begin(edit self, attempt: Attempt) {
   require @is_due(:begin(attempt))
   claim @is_due(:end(attempt))
 
-  @progress[attempt.step].action = Effort { stage: :under_way, attempts: attempt.number }
+  effort = Effort { stage: :under_way, attempts: attempt.number }
+  match attempt.phase {
+    :action => @progress[attempt.step].action = effort
+    :compensation => @progress[attempt.step].compensation = effort
+  }
 }
 
-// Returns the stage that this leaves the action in.
+// Returns the stage that this leaves the action or the compensation in.
 pub fn Run.end(edit self, attempt: Attempt, outcome: Outcome) -> Stage {
   require @is_due(:end(attempt))
+  spec is_last =
+    attempt.phase is :action and attempt.number >= (old @plan).steps[attempt.step].max_attempts
   claim (result is :succeeded) == (outcome is :succeeded)
-  claim (result is :gave_up)
-    == (outcome is :failed and attempt.number >= @plan.steps[attempt.step].max_attempts)
-  claim result == @progress[attempt.step].action.stage and not @is_due(:end(attempt))
+  claim (result is :gave_up) == (outcome is :failed and is_last)
+  claim result == @progress[attempt.step].effort(attempt.phase).stage and not @is_due(:end(attempt))
+  claim @completed
+    == if attempt.phase is :action and outcome is :succeeded {
+      old @completed + [attempt.step]
+    } else {
+      old @completed
+    }
 
   stage: Stage = match outcome {
     :succeeded => :succeeded
+    :failed if attempt.phase is :compensation => :idle
     :failed if attempt.number < @plan.steps[attempt.step].max_attempts => :idle
     :failed => :gave_up
   }
 
-  @progress[attempt.step].action.stage = stage
+  match attempt.phase {
+    :action => {
+      @progress[attempt.step].action.stage = stage
+      if stage is :succeeded { @completed.push(attempt.step) }
+    }
+    :compensation => @progress[attempt.step].compensation.stage = stage
+  }
+
   stage
 }
 
@@ -165,7 +266,7 @@ pub Status is Json, sql.Row
 
 pub fn Run.status(self) -> Status {
   if @has_given_up() {
-    return if @is_acting() { :rolling_back } else { :rolled_back }
+    return if @is_acting() or @next_to_undo() is not none { :rolling_back } else { :rolled_back }
   }
 
   if @progress.all(progress => progress.action.stage is :succeeded) { return :succeeded }
@@ -173,10 +274,6 @@ pub fn Run.status(self) -> Status {
 }
 
 fn Run.is_at_gate(self, step: Size) -> Bool { @lacks_approval(step) and @is_reached(step) }
-
-fn Run.is_acting(self) -> Bool {
-  @progress.any(progress => progress.action.stage is :under_way)
-}
 
 // A step is `canceled` if another gave up before it could start, or be tried again.
 pub type StepStatus =
@@ -187,15 +284,19 @@ pub type StepStatus =
   | completed
   | gave_up
   | canceled
+  | compensating
+  | compensated
 
 pub fn Run.step_status(self, step: Size) -> StepStatus {
-  action = @progress[step].action
+  Progress { action, compensation, .. } = @progress[step]
   match action.stage {
     :idle if @has_given_up() => :canceled
     :idle if action.has_started() => :retrying
     :idle if @is_at_gate(step) => :awaiting_approval
     :idle => :waiting
     :under_way => :running
+    :succeeded if compensation.stage is :succeeded => :compensated
+    :succeeded if compensation.has_started() => :compensating
     :succeeded => :completed
     :gave_up => :gave_up
   }

@@ -2,14 +2,16 @@ import ./names { Name }
 import ./plans { Step }
 
 fn step(name: Name, needs: List<Name> = []) -> Step {
-  Step { name, host: "web", action: :drain, needs, max_attempts: 2 }
+  Step { name, host: "web", action: :drain, compensation: :undrain, needs, max_attempts: 2 }
 }
 
 fn gated(take inner: Step) -> Step { Step { ..inner, is_gated: true } }
 
 fn start(steps: [Step]) -> Run { Run(Plan(steps), "ann") }
 
-fn attempt(at: Size, number: Int = 1) -> Attempt { Attempt { step: at, number } }
+fn attempt(at: Size, number: Int = 1) -> Attempt { Attempt { step: at, phase: :action, number } }
+
+fn undo(at: Size, number: Int = 1) -> Attempt { Attempt { step: at, phase: :compensation, number } }
 
 fn Run.make(edit self, made: Attempt, outcome: Outcome = :succeeded) {
   @begin(made)
@@ -68,4 +70,35 @@ test "no gate is approved after a give-up" {
   for number in 1..=2 { run.make(attempt(0, number), :failed) }
   expect run.approve(1, "bo") fails :given_up
   expect run.status() == :rolled_back
+}
+
+test "steps are undone in the reverse of the order that they completed in, and not the plan's" {
+  lasting = Step { ..step("lasting"), compensation: none }
+  var run = start([step("a"), step("b"), step("c"), lasting, step("bad")])
+  for at in [1, 3, 2, 0] { run.make(attempt(at)) }
+  for number in 1..=2 { run.make(attempt(4, number), :failed) }
+  for at in [0, 2, 1] {
+    expect run.status() == :rolling_back and run.due_tasks() == [:begin(undo(at))]
+    run.make(undo(at))
+  }
+
+  expect run.status() == :rolled_back and run.due_tasks().is_empty()
+}
+
+test "a step that completes after the give-up is waited for, and undone first" {
+  var run = start([step("slow"), step("quick"), step("bad")])
+  run.begin(attempt(0))
+  run.make(attempt(1))
+  for number in 1..=2 { run.make(attempt(2, number), :failed) }
+  expect run.due_tasks() == [:end(attempt(0))]
+  _ = run.end(attempt(0), :succeeded)
+  expect run.due_tasks() == [:begin(undo(0))]
+}
+
+test "a compensation outlasts its step's attempts, and holds up the earlier ones" {
+  var run = start([step("a"), step("b"), step("bad")])
+  for at in 0..2 { run.make(attempt(at)) }
+  for number in 1..=2 { run.make(attempt(2, number), :failed) }
+  for number in 1..=5 { run.make(undo(1, number), :failed) }
+  expect run.due_tasks() == [:begin(undo(1, 6))]
 }

@@ -8,7 +8,7 @@ import server/jobs
 import server/jobs_sql { Queue }
 import server/row
 import server/tables
-import ./engine { Attempt, Run, Status, Task }
+import ./engine { Attempt, Phase, Run, Stage, Status, Task }
 import ./history { Event }
 import ./hosts
 import ./plans { Plan }
@@ -131,35 +131,42 @@ fn carry_out(edit tx: Tx, work: Work) -> List<Event> {
   // The job is being repeated after a crash, or a step has given up since it was added.
   if not run.is_due(work.task) { return [] }
 
-  match work.task {
+  (attempt, stage) = match work.task {
     :begin(attempt) => {
       run.begin(attempt)
-      save(edit tx, stored, run, [stored.event_of(attempt, :action_began)])
+      (attempt, Stage.under_way)
     }
     :end(attempt) => {
       // The host changes in the transaction that saves the outcome, so neither happens alone.
-      action = run.plan.steps[attempt.step].action
-      stage = run.end(attempt, hosts.perform(edit tx, stored.host_of(attempt.step), action))
-      kinds: List<history.Kind> = match stage {
-        :succeeded => [:action_succeeded]
-        :gave_up => [:action_failed, :gave_up]
-        else => [:action_failed]
-      }
-
-      save(edit tx, stored, run, kinds.map(kind => stored.event_of(attempt, kind)))
+      outcome = hosts.perform(edit tx, stored.host_of(attempt.step), run.action_of(attempt))
+      (attempt, run.end(attempt, outcome))
     }
   }
+
+  var events: List<Event> = [stored.event_of(attempt, kind_of(attempt.phase, stage))]
+  if stage is :gave_up { events.push(stored.event_of(attempt, :gave_up)) }
+  save(edit tx, stored, run, events)
+}
+
+// What happened to an attempt, if it left its action or its compensation in this stage.
+table kind_of(phase: Phase, stage: Stage) -> history.Kind {
+  :action       | :under_way        => :action_began
+  :action       | :succeeded        => :action_succeeded
+  :action       | :idle or :gave_up => :action_failed
+  :compensation | :under_way        => :compensation_began
+  :compensation | :succeeded        => :compensation_succeeded
+  :compensation | :idle or :gave_up => :compensation_failed
 }
 
 fn RunRow.event_of(self, attempt: Attempt, kind: history.Kind) -> Event {
-  step = @state.value.plan.steps[attempt.step]
+  run = @state.value
   Event {
     run_id: @id,
     at: Clock.now(),
     kind,
-    step: step.name,
+    step: run.plan.steps[attempt.step].name,
     host: @host_of(attempt.step),
-    action: simulator.type_of(step.action),
+    action: simulator.type_of(run.action_of(attempt)),
     attempt: attempt.number,
   }
 }

@@ -10,15 +10,18 @@ import ./simulator { ActionType }
 type Events {}
 Events is tables.Shared { name = "run_event" }
 
-pub table Kind     | level: logging.Level {
-  run_started      | :info
-  approved         | :info
-  action_began     | :info
-  action_succeeded | :info
-  action_failed    | :warn
-  gave_up          | :error
-  run_succeeded    | :info
-  run_rolled_back  | :warn
+pub table Kind           | level: logging.Level {
+  run_started            | :info
+  approved               | :info
+  action_began           | :info
+  action_succeeded       | :info
+  action_failed          | :warn
+  gave_up                | :error
+  compensation_began     | :info
+  compensation_succeeded | :info
+  compensation_failed    | :warn
+  run_succeeded          | :info
+  run_rolled_back        | :warn
 }
 
 pub Kind is Json, Row

@@ -10,7 +10,7 @@ import server/test_db
 import ./history
 import ./names { Name }
 import ./plans { Step }
-import ./simulator { SetSetting }
+import ./simulator { SetSetting, UnsetSetting }
 
 with scenarios
 
@@ -307,5 +307,63 @@ test "when several approve at once, each gate gets one approval and its step run
     events = events_of(ann, run)
     expect events.count(event => event.kind == :approved) == 2
     expect events.count(event => event.kind == :action_succeeded) == 2
+  })
+}
+
+// ## Compensations
+
+fn undoable(take inner: Step) -> Step {
+  Step { ..copy inner, compensation: :unset(UnsetSetting { setting: inner.name }) }
+}
+
+// A step that gives up at once, on a host where health checks fail.
+fn doomed(needs: List<Name>) -> Step {
+  Step { ..step("check", needs), action: :check_health, max_attempts: 1 }
+}
+
+const unhealthy: Str = `{"faults":[{"action":"check_health"}]}`
+
+fn steps_with(events: [history.Event], kind: history.Kind) -> List<Text> {
+  events.filter(event => event.kind == kind).filter_map(event => event.step)
+}
+
+test "a give-up undoes the completed steps, last first, and leaves the hosts as they were" {
+  with_server(() => {
+    (ann, since) = (on_call(unhealthy), checkpoint())
+    set_up_host(ann, "db-1", `{"delay_ms":5000}`)
+    slow = Step { ..undoable(step("slow")), host: "db" }
+    steps = [
+      slow,
+      undoable(step("a")),
+      undoable(step("b", ["a"])),
+      doomed(["b"]),
+      step("z", ["slow"]),
+    ]
+    run = start_run(ann, steps, `{"web":"web-1","db":"db-1"}`)
+    expect reaches(ann, run, "rolled_back")
+
+    events = events_of(ann, run)
+    expect steps_with(events, :action_succeeded) == ["a", "b", "slow"]
+    expect steps_with(events, :compensation_succeeded) == ["slow", "b", "a"]
+    expect step_statuses(ann, run) == "compensated compensated compensated gave_up canceled"
+    for host in ["web-1", "db-1"] {
+      expect ann.get("/hosts/{host}").json_at("state.settings") == `{}`
+    }
+
+    expect since.was_logged(`compensation_succeeded run=1 step="a" host="web-1" action=unset`)
+  })
+}
+
+test "a compensation that fails is retried until its host is mended" {
+  with_server(() => {
+    ann = on_call(`{"faults":[{"action":"check_health"},{"action":"unset"}]}`)
+    run = start_run(ann, [undoable(step("a")), undoable(step("b", ["a"])), doomed(["b"])])
+    wait(40s)
+    expect step_statuses(ann, run) == "completed compensating gave_up"
+    expect steps_with(events_of(ann, run), :compensation_failed) == ["b", "b", "b", "b", "b"]
+
+    set_up_host(ann, "web-1")
+    expect reaches(ann, run, "rolled_back")
+    expect steps_with(events_of(ann, run), :compensation_succeeded) == ["b", "a"]
   })
 }

@@ -12,6 +12,7 @@ pub data Step is Json {
   name: Name,
   host: Name,
   action: Action,
+  compensation: Action? = none,
   needs: List<Name> = [],
   is_gated: Bool = false,
   max_attempts: MaxAttempts = 3,
