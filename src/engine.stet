@@ -121,6 +121,8 @@ pub data Attempt { step: Size, phase: Phase, number: Int }
 pub type Task = begin(Attempt) | end(Attempt)
 
 pub fn Run.due_tasks(self) -> List<Task> {
+  claim every task: Task { result.has(task) == @is_due(task) }
+
   var tasks = List<Task>()
   for step in 0..@progress.size {
     if @next_task(step, :action) is some(task) { tasks.push(task) }
@@ -170,7 +172,8 @@ fn Run.lacks_approval(self, step: Size) -> Bool {
 }
 
 fn Run.is_reached(self, step: Size) -> Bool {
-  @plan.prerequisites[step].all(need => @progress[need].action.stage is :succeeded)
+  needs = @plan.prerequisites[step]
+  every i in 0..needs.size { @progress[needs[i]].action.stage is :succeeded }
 }
 
 pub fn Run.has_given_up(self) -> Bool {
@@ -299,5 +302,38 @@ pub fn Run.step_status(self, step: Size) -> StepStatus {
     :succeeded if compensation.has_started() => :compensating
     :succeeded => :completed
     :gave_up => :gave_up
+  }
+}
+
+// ## What follows from the rules
+
+// A run's status is true, so a rollback that has ended has left nothing out.
+pub proof fn endings_are_complete(run: Run) {
+  claim if run.status() is :succeeded {
+    every progress in run.progress { progress.action.stage is :succeeded }
+  }
+
+  claim if run.status() is :rolled_back {
+    every step, progress in run.progress {
+      progress.action.stage is not :under_way
+        and if progress.action.stage is :succeeded
+            and run.plan.steps[step].compensation is not none {
+              progress.compensation.stage is :succeeded
+            }
+    }
+  }
+}
+
+// A run has something to do, unless it's at a gate or at its end.
+pub proof fn never_stalls(run: Run) {
+  claim if run.status() is :running | :rolling_back {
+    any step in 0..run.progress.size {
+      run.next_task(step, :action) is not none or run.next_task(step, :compensation) is not none
+    }
+  }
+
+  // The first step that hasn't completed only needs steps that have.
+  if run.progress.find_where(progress => progress.action.stage is not :succeeded) is some(first) {
+    prove run.is_reached(first)
   }
 }
