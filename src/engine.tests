@@ -1,3 +1,4 @@
+import random
 import ./names { Name }
 import ./plans { Step }
 
@@ -101,4 +102,116 @@ test "a compensation outlasts its step's attempts, and holds up the earlier ones
   for number in 1..=2 { run.make(attempt(2, number), :failed) }
   for number in 1..=5 { run.make(undo(1, number), :failed) }
   expect run.due_tasks() == [:begin(undo(1, 6))]
+}
+
+// ## Any runbook, in any order
+// This plays a run to its end, and judges it only by what its hosts and approvers saw.
+
+port Watcher {
+  approved(name: Str)
+  began(name: Str, phase: Phase)
+  ended(name: Str, phase: Phase, outcome: Outcome)
+  gave_up()
+}
+
+type Silent {}
+
+Silent is Watcher {
+  fn approved(self, _name: Str) {}
+  fn began(self, _name: Str, _phase: Phase) {}
+  fn ended(self, _name: Str, _phase: Phase, _outcome: Outcome) {}
+  fn gave_up(self) {}
+}
+
+// Bit i of `needs` says whether a step needs the i-th of those before it.
+data Shape { needs: u8, is_gated: Bool, has_compensation: Bool }
+
+// The steps are written last first, so the plan has to sort them.
+fn steps_of(shapes: [Shape]) -> List<Step> {
+  var steps = List<Step>()
+  for at, shape in shapes {
+    var next = Step { ..step("s{at}"), is_gated: shape.is_gated }
+    for i in 0..at {
+      if ((shape.needs >> i) & 1) == 1 { next.needs.push("s{i}") }
+    }
+
+    if not shape.has_compensation { next.compensation = none }
+    steps.push(next)
+  }
+
+  steps.reversed()
+}
+
+fn Run.play(edit self, task: Task, outcome: Outcome) {
+  match task {
+    :begin(made) => {
+      Watcher.began(@plan.steps[made.step].name, made.phase)
+      @begin(made)
+    }
+    :end(made) => {
+      Watcher.ended(@plan.steps[made.step].name, made.phase, outcome)
+      if @end(made, outcome) is :gave_up { Watcher.gave_up() }
+    }
+  }
+}
+
+// Takes tasks and approvals in an order that the seed decides. A third of the attempts fail.
+fn play_out(steps: [Step], seed: u64) -> Run {
+  var run = start(steps), rng = random.new(seed), done = List<Task>()
+  while run.status() is not :succeeded | :rolled_back {
+    tasks = run.due_tasks()
+    expect not done.any(task => run.is_due(task))
+    if tasks.is_empty() or rng.below(4) == 0 {
+      at = rng.below(steps.size)
+      run.approve(at, "bo") catch _ { continue }
+      Watcher.approved(run.plan.steps[at].name)
+    } else {
+      task = tasks[rng.below(tasks.size)]
+      run.play(task, if rng.below(3) == 0 { :failed } else { :succeeded })
+      done.push(task)
+    }
+  }
+
+  run
+}
+
+// The steps whose actions or compensations have succeeded, in that order.
+fn successes(phase: Phase) -> List<Text> {
+  Watcher.ended.calls
+    .filter(call => call.args.phase == phase and call.args.outcome == :succeeded)
+    .map(call => call.args.name)
+}
+
+test "a run keeps the spec's rules" (shapes: [Shape; 7], seed: u64) with Watcher = Silent {} {
+  steps = steps_of(shapes)
+  run = play_out(steps, seed)
+
+  for each in steps {
+    expect before Watcher.began(name, phase) {
+      if name == each.name and phase == :action {
+        each.needs.all(need => Watcher.ended(need, :action, :succeeded) called)
+          and (not each.is_gated or Watcher.approved(name) called)
+          and Watcher.gave_up never called
+      }
+    }
+  }
+
+  owed = successes(:action)
+    .filter(name => steps.any(each => each.name == name and each.compensation is not none))
+
+  // A later step's compensation always runs before an earlier one's.
+  for i, earlier in owed {
+    expect before Watcher.began(name, phase) {
+      if name == earlier and phase == :compensation {
+        owed[i + 1..].all(later => Watcher.ended(later, :compensation, :succeeded) called)
+      }
+    }
+  }
+
+  undone = successes(:compensation)
+  if Watcher.gave_up called {
+    expect run.status() == :rolled_back and undone == owed.reversed()
+  } else {
+    expect successes(:action).size == steps.size and undone.is_empty()
+  }
 }
