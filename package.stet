@@ -5,3 +5,6 @@ limits src/main.stet
   may listen on ($HOST or 127.0.0.1):($PORT or 8080)
   may connect to $DATABASE_URL
   nobody may use db.unchecked
+
+  // So nothing happens to a host, and nothing is recorded, except as the engine allows.
+  only src/executor may use src/hosts.perform, src/history.record

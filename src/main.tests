@@ -4,13 +4,13 @@ import keys { FakeKeys }
 import tasks
 import server/db { Schema }
 import server/scenarios {
-  Reply, TestClient, anonymous, as_user, becomes_true, checkpoint, consistently, wait,
+  Reply, TestClient, anonymous, as_user, becomes_true, checkpoint, consistently, kill, start, wait,
 }
 import server/test_db
 import ./history
 import ./names { Name }
 import ./plans { Step }
-import ./simulator { SetSetting, UnsetSetting }
+import ./simulator { Restart, SetSetting, UnsetSetting }
 
 with scenarios
 
@@ -365,5 +365,92 @@ test "a compensation that fails is retried until its host is mended" {
     set_up_host(ann, "web-1")
     expect reaches(ann, run, "rolled_back")
     expect steps_with(events_of(ann, run), :compensation_succeeded) == ["b", "a"]
+  })
+}
+
+// ## Crashes and races
+
+// A host counts restarts, so this shows an action or a compensation that took effect twice.
+fn counted(name: Name, needs: List<Name> = []) -> Step {
+  Step {
+    ..step(name, needs),
+    action: :restart(Restart { process: name }),
+    compensation: :restart(Restart { process: "undo-{name}" }),
+  }
+}
+
+fn expect_undone_once(client: TestClient, run: Str) {
+  expect reaches(client, run, "rolled_back")
+  restarts = client.get("/hosts/web-1").json_at("state.restarts")
+  expect restarts == `{"a":1,"b":1,"undo-b":1,"undo-a":1}`
+  expect steps_with(events_of(client, run), :action_succeeded) == ["a", "b"]
+  expect steps_with(events_of(client, run), :compensation_succeeded) == ["b", "a"]
+}
+
+test "whatever fails, each action and each compensation takes effect once" {
+  set_time_limit(10m)
+  with_server(() => {
+    ann = on_call(unhealthy)
+    id = save_runbook(ann, [counted("a"), counted("b", ["a"]), doomed(["b"])]).int_at("id")
+    starter = ann.with_header("idempotency-key", "tonight")
+    simulate(() => {
+      _ = post_run(starter, id)
+      wait(3s)
+    })
+
+    // The request may have been cut off, so it's sent again with the same key.
+    expect_undone_once(ann, "/runs/{post_run(starter, id).int_at("id")}")
+    expect ann.get("/runs").int_at("items.size") == 1
+  })
+}
+
+test "a run goes on wherever the server is killed" {
+  set_time_limit(5m)
+  with_server(() => {
+    ann = on_call(`{"delay_ms":1000,"faults":[{"action":"check_health"}]}`)
+    run = start_run(ann, [counted("a"), counted("b", ["a"]), doomed(["b"])])
+    wait(1s * each(0..6) + 300ms)
+    expect ann.get(run).text_at("status") is "running" | "rolling_back"
+    kill()
+    start([])
+    expect_undone_once(ann, run)
+  })
+}
+
+test "runs that share a host at the same time lose none of each other's actions" {
+  with_server(() => {
+    ann = on_call()
+    id = save_runbook(ann, [counted("a"), counted("b")]).int_at("id")
+    runs = simulate(only: [], () => {
+      started = tasks.map_index(3, _ => post_run(ann, id).int_at("id"))
+      wait(2s)
+      started
+    })
+
+    for run in runs { expect reaches(ann, "/runs/{run}", "succeeded") }
+    host = ann.get("/hosts/web-1")
+    expect host.int_at("state.restarts.a") == 3 and host.int_at("state.restarts.b") == 3
+  })
+}
+
+test "a stranger can neither see nor do anything" {
+  with_server(() => {
+    run = start_run(on_call(), [gated(step("a"))])
+    for path in [
+      "/hosts",
+      "/hosts/web-1",
+      "/runbooks",
+      "/runbooks/1",
+      "/runs",
+      "{run}",
+      "{run}/events",
+    ] {
+      expect anonymous().get(path).status() == 401
+    }
+
+    expect anonymous().put("/hosts/web-1", unhealthy).status() == 401
+    expect save_runbook(anonymous(), [step("a")]).status() == 401
+    expect post_run(anonymous(), 1).status() == 401
+    expect approve(anonymous(), run, "a").status() == 401
   })
 }
