@@ -106,9 +106,26 @@ pub type Run {
     }
   }
 
+  // The past that those rules go by is never rewritten, and only `approve` opens a gate.
+  claim every method {
+    @plan == old @plan
+      and @starter == old @starter
+      and @completed.size >= (old @completed).size
+      and (every i, step in old @completed { @completed[i] == step })
+      and every step, was in old @progress {
+        if was.action.stage is :gave_up { @progress[step].action == was.action }
+      }
+  }
+  claim every method except [approve] {
+    every step, was in old @progress { @progress[step].approver == was.approver }
+  }
+
 pub Run is Json { is_saved = true }
 
 pub fn Run.new(take plan: Plan, starter: Str) -> Run {
+  claim result.plan == plan and result.starter == starter
+  claim every progress in result.progress { progress == Progress {} }
+
   Run { progress: List.filled(plan.steps.size, Progress {}), plan, starter }
 }
 
@@ -206,9 +223,13 @@ pub type Refusal = own_run | not_gated | already_approved | given_up
 // A gate may be approved before the run reaches it.
 pub fn Run.approve(edit self, step: Size, approver: Str) {
   require step < @progress.size
-  claim succeeds
-    == (approver != @starter and (old self).lacks_approval(step) and not (old self).has_given_up())
+  spec is_open = (old @plan).steps[step].is_gated and (old @progress)[step].approver is none
+  spec is_over = any progress in old @progress { progress.action.stage is :gave_up }
+  claim succeeds == (approver != @starter and is_open and not is_over)
   claim if succeeds { @progress[step].approver == approver } else { identical(self, old self) }
+  claim every other, was in old @progress {
+    if other != step { @progress[other] == was }
+  }
 
   if approver == @starter { fail Refusal.own_run }
   if not @plan.steps[step].is_gated { fail Refusal.not_gated }
@@ -220,6 +241,8 @@ pub fn Run.approve(edit self, step: Size, approver: Str) {
 pub fn Run.begin(edit self, attempt: Attempt) {
   require @is_due(:begin(attempt))
   claim @is_due(:end(attempt))
+  claim @progress[attempt.step].effort(attempt.phase).attempts
+    == (old @progress)[attempt.step].effort(attempt.phase).attempts + 1
 
   effort = Effort { stage: :under_way, attempts: attempt.number }
   match attempt.phase {
@@ -321,6 +344,21 @@ pub proof fn endings_are_complete(run: Run) {
               progress.compensation.stage is :succeeded
             }
     }
+  }
+}
+
+// A step that's ready is due, whatever the others are waiting for.
+pub proof fn ready_steps_are_due(run: Run, step: Size) {
+  require step < run.progress.size
+
+  spec progress = run.progress[step]
+  claim if progress.action.stage is :idle
+      and (every need in run.plan.prerequisites[step] {
+        run.progress[need].action.stage is :succeeded
+      })
+      and (not run.plan.steps[step].is_gated or progress.approver is not none)
+      and (every other in run.progress { other.action.stage is not :gave_up }) {
+    run.next_task(step, :action) is some(:begin(_))
   }
 }
 
