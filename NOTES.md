@@ -21,3 +21,21 @@
    order in which the steps completed.
 6. A run only stops at a gate or at its end, even if the server crashes.
 7. Every approval and every action is on record, with who or where, and when.
+
+## Other rules
+- Every engineer can see and use every host, runbook and run.
+- A saved runbook can't be edited or deleted. To change one, save another.
+- A runbook is shown with its steps in an order that they can run in.
+- A runbook has 1 to 500 steps, in at most 256 KiB. A step has 1 to 1,000 attempts, and a host's
+  delay is at most an hour.
+- The names of steps, roles, hosts, processes and settings have 1 to 64 of a-z, 0-9, `-`, `_` and
+  `.`, and start with a letter or a digit.
+- The waits between attempts are 1, 2, 5 and 15 seconds, and then a minute each.
+- A step that gave up isn't compensated, since it changed nothing.
+- An action takes effect at the end of its host's delay. A crash costs a step no attempt.
+- A run is `awaiting_approval` while any step waits only for its gate, though others may go on.
+- A gate is approved once, and not after a give-up. It can't be refused, and it never times out.
+- An approval stands, and a run goes on, even if the engineer's account is then disabled.
+- Runs may share a host, and don't wait for each other.
+- Setting up a host again replaces its delay and its faults, and leaves its state alone.
+- A crash can lose an event's line in the log, but not the event in the run's record.

@@ -1,3 +1,81 @@
 # Incident Runbook Executor
 
-An HTTP service on Postgres that carries out incident runbooks against simulated hosts.
+An HTTP service on Postgres that carries out incident runbooks against simulated hosts. It runs each step once its prerequisites have completed, retries those that fail, and waits at gates for a second person. If a step gives up, it undoes the completed steps, last first. All of it is recorded.
+
+## Running it
+
+`stet build` writes the server to tmp/main. Give it a database on Postgres 14 or later, and a first admin:
+
+    export DATABASE_URL=postgres://localhost/runbooks
+    ADMIN_NAME=root ADMIN_PASSWORD='choose a long phrase' tmp/main
+
+It listens on 127.0.0.1:8080, unless you set `HOST` and `PORT`. `HOSTS` lists the names that it answers to. Any number of copies can share the database.
+
+## A rehearsal
+
+This needs curl and jq. Ann starts a run on a host whose health checks fail, and the admin approves its gate.
+
+    api() { token=$1 path=$2; shift 2; curl -s "127.0.0.1:8080$path" -H "Authorization: Bearer $token" "$@"; }
+    login() { curl -s 127.0.0.1:8080/login --json "$1" | jq -r .token; }
+
+    root=$(login '{"name": "root", "password": "choose a long phrase"}')
+    api $root /engineers --json '{"name": "ann", "password": "another long phrase"}'
+    ann=$(login '{"name": "ann", "password": "another long phrase"}')
+
+    api $ann /hosts/web-1 -X PUT --json '{"faults": [{"action": "check_health"}]}'
+    api $ann /runbooks --json '{"title": "Safe mode", "steps": [
+      {"name": "drain", "host": "web", "action": {"type": "drain"}, "compensation": {"type": "undrain"}},
+      {"name": "flip", "host": "web", "needs": ["drain"], "is_gated": true,
+       "action": {"type": "set", "setting": "mode", "value": "safe"},
+       "compensation": {"type": "unset", "setting": "mode"}},
+      {"name": "check", "host": "web", "needs": ["flip"], "action": {"type": "check_health"}}]}'
+    api $ann /runs --json '{"runbook_id": 1, "hosts": {"web": "web-1"}}'
+    api $root /runs/1/steps/flip/approve -X POST
+
+    sleep 6
+    api $ann /runs/1/events | jq -r '.items[] | [.at, .kind, .step, .engineer] | @tsv'
+
+The check gives up after three attempts, and then `flip` and `drain` are undone, in that order.
+
+## The API
+
+All routes but `/login` and `/healthz` need a bearer token. A list has `items`, and a `next` to pass as `?after=` if there are more.
+
+| Route | What it does |
+|-|-|
+| `POST /login` | Takes `name` and `password`, and returns a `token` |
+| `POST /logout` | Ends the session |
+| `POST /password` | Takes `old_password` and `password`, and returns a new `token` |
+| `POST /engineers` | For an admin. Takes `name` and `password`, and returns the account's `id` |
+| `POST /engineers/:id/disable` | For an admin. Shuts an engineer out |
+| `PUT /hosts/:name` | Adds a host if it's new, and sets its `delay_ms` and `faults` |
+| `GET /hosts`, `GET /hosts/:name` | Lists the hosts, or shows one's `state` and `behavior` |
+| `POST /runbooks` | Saves a `title` and `steps`, and returns an `id` |
+| `GET /runbooks`, `GET /runbooks/:id` | Lists the runbooks, or shows one |
+| `POST /runs` | Starts a `runbook_id` on `hosts`, which maps each role to a host. A retry with the same `Idempotency-Key` header starts no second run |
+| `POST /runs/:id/steps/:step/approve` | Approves a gate. Whoever started the run gets 403 |
+| `GET /runs`, `GET /runs/:id` | Lists the runs, with an optional `?status=`, or shows one and its steps |
+| `GET /runs/:id/events` | The record of a run, in order |
+
+- **A step** has a `name`, a `host` and an `action`. The `host` is a role, such as `web`, which each run gives to one host. It may also have `needs`, a `compensation`, `is_gated` and `max_attempts`, which is 3 by default.
+- **An action's `type`** is `drain`, `undrain`, `restart` (with a `process`), `set` (with a `setting` and a `value`), `unset` (with a `setting`) or `check_health`.
+- **A fault** such as `{"action": "restart", "times": 2}` fails the host's next two restarts. With no `times`, it fails them all. `delay_ms` is how long each action takes.
+- **A run's `status`** is `running`, `awaiting_approval`, `succeeded`, `rolling_back` or `rolled_back`.
+- **A runbook or a run that can't work** gets 422, with the `names` of the steps, roles or hosts at fault, as in `{"error": "…", "code": "cycle", "names": ["a", "b"]}`.
+
+## What's proved, and what's tested
+
+These are proved of the rules in src/engine.stet, for every runbook and every order of events:
+
+- A step never starts before its prerequisites have completed, or before its gate is approved.
+- Whoever started a run never approves its gates. Anyone else can approve one that's still open, until a step gives up.
+- A step gives up just when its last attempt fails. After that, no step starts or is tried again.
+- Only a step that completed is compensated, and only after a give-up. Its compensation doesn't start until those of all the steps that completed later have succeeded.
+- An action or a compensation that has succeeded is never tried again, and a run isn't `rolled_back` until every compensation that's owed has succeeded.
+- Until a give-up, every step that's ready is due to start. A run that's `running` or `rolling_back` always has a task that's due.
+
+It's also proved that a failed attempt leaves its host's state as it was, and that a runbook's plan has as many steps as were written, and each of them.
+
+That a saved runbook has no cycle is checked on every save, and whenever one is read. That only a cycle is refused as one, and that the error names its steps, is tested on every graph of four steps.
+
+The code that connects those rules to the world is only tested: who the caller is, that each task gets its job and reaches the right host, the record and the log. So is that an action or a compensation takes effect just once through crashes, lost replies and races.
