@@ -1,6 +1,9 @@
 // Engineers' accounts. Nobody signs themselves up, since a second account would let them approve
 // their own run.
+import backoff
+import error
 import json { Json }
+import system
 import server/account
 import server/auth
 import server/db { Tx }
@@ -25,8 +28,14 @@ pub fn add_routes(edit router: http.Router<Text>) {
   })
 }
 
+// This runs at every start, so it waits for the database, as the migrations do. A server that
+// exited would leave its runs standing. It's safe to repeat, since a name is only ever added once.
 pub fn add_first_admin() {
-  members.add_admin_from_env("ADMIN_NAME", "ADMIN_PASSWORD", accounts, admin_role)
+  backoff.retry(
+    () => members.add_admin_from_env("ADMIN_NAME", "ADMIN_PASSWORD", accounts, admin_role),
+    should_retry: e => error.is_unavailable(e.status, e.cause),
+    max_attempts: system.no_limit,
+  )
 }
 
 pub fn sign_in(request: http.SignInRequest) -> auth.SignIn<Text> {

@@ -387,13 +387,13 @@ fn expect_undone_once(client: TestClient, run: Str) {
   expect steps_with(events_of(client, run), :compensation_succeeded) == ["b", "a"]
 }
 
-test "whatever fails, each action and each compensation takes effect once" {
-  set_time_limit(10m)
+// `disturb` is given the part of the scene in which things may fail.
+fn roll_back_under(disturb: fn(fn())) {
   with_server(() => {
     ann = on_call(unhealthy)
     id = save_runbook(ann, [counted("a"), counted("b", ["a"]), doomed(["b"])]).int_at("id")
     starter = ann.with_header("idempotency-key", "tonight")
-    simulate(() => {
+    disturb(() => {
       _ = post_run(starter, id)
       wait(3s)
     })
@@ -402,6 +402,16 @@ test "whatever fails, each action and each compensation takes effect once" {
     expect_undone_once(ann, "/runs/{post_run(starter, id).int_at("id")}")
     expect ann.get("/runs").int_at("items.size") == 1
   })
+}
+
+test "whatever fails, each action and each compensation takes effect once" {
+  set_time_limit(10m)
+  roll_back_under(part => simulate(part))
+}
+
+test "a server that loses the database as it starts again doesn't exit" {
+  faults = "random_fault(step, 1), random_fault(step, 7), random_fault(step, 8), order(3444491648), dice(324252)"
+  roll_back_under(part => simulate(replay: faults, part))
 }
 
 test "a run goes on wherever the server is killed" {
