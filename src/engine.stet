@@ -120,6 +120,13 @@ pub type Run {
     every step, was in old @progress { @progress[step].approver == was.approver }
   }
 
+  // A task that's been done stays done, so a job that's repeated never finds its task due again.
+  claim every method {
+    every task: Task {
+      if (old self).has_done(task) { @has_done(task) }
+    }
+  }
+
 pub Run is Json { is_saved = true }
 
 pub fn Run.new(take plan: Plan, starter: Str) -> Run {
@@ -153,6 +160,18 @@ pub fn Run.is_due(self, task: Task) -> Bool {
   match task {
     :begin(attempt) | :end(attempt) =>
       attempt.step < @progress.size and @next_task(attempt.step, attempt.phase) == task
+  }
+}
+
+pub spec fn Run.has_done(self, task: Task) -> Bool {
+  match task {
+    :begin(attempt) => attempt.step < @progress.size
+      and attempt.number <= @progress[attempt.step].effort(attempt.phase).attempts
+    :end(attempt) => attempt.step < @progress.size and {
+      effort = @progress[attempt.step].effort(attempt.phase)
+      attempt.number < effort.attempts
+        or (attempt.number == effort.attempts and effort.stage is not :under_way)
+    }
   }
 }
 
@@ -226,7 +245,13 @@ pub fn Run.approve(edit self, step: Size, approver: Str) {
   spec is_open = (old @plan).steps[step].is_gated and (old @progress)[step].approver is none
   spec is_over = any progress in old @progress { progress.action.stage is :gave_up }
   claim succeeds == (approver != @starter and is_open and not is_over)
-  claim if succeeds { @progress[step].approver == approver } else { identical(self, old self) }
+  claim if succeeds {
+    @progress[step] == Progress { ..(old @progress)[step], approver }
+      and @completed == old @completed
+  } else {
+    identical(self, old self)
+  }
+
   claim every other, was in old @progress {
     if other != step { @progress[other] == was }
   }
@@ -238,9 +263,21 @@ pub fn Run.approve(edit self, step: Size, approver: Str) {
   @progress[step].approver = approver
 }
 
+// Whether every step is as it was, but for the action or the compensation that `attempt` is at.
+spec fn differs_only_at(was: [Progress], now: [Progress], attempt: Attempt) -> Bool {
+  now.size == was.size and every step, progress in now {
+    progress.approver == was[step].approver
+      and (progress.action == was[step].action
+        or (step == attempt.step and attempt.phase is :action))
+      and (progress.compensation == was[step].compensation
+        or (step == attempt.step and attempt.phase is :compensation))
+  }
+}
+
 pub fn Run.begin(edit self, attempt: Attempt) {
   require @is_due(:begin(attempt))
-  claim @is_due(:end(attempt))
+  claim @is_due(:end(attempt)) and @has_done(:begin(attempt))
+  claim differs_only_at(old @progress, @progress, attempt) and @completed == old @completed
   claim @progress[attempt.step].effort(attempt.phase).attempts
     == (old @progress)[attempt.step].effort(attempt.phase).attempts + 1
 
@@ -258,7 +295,10 @@ pub fn Run.end(edit self, attempt: Attempt, outcome: Outcome) -> Stage {
     attempt.phase is :action and attempt.number >= (old @plan).steps[attempt.step].max_attempts
   claim (result is :succeeded) == (outcome is :succeeded)
   claim (result is :gave_up) == (outcome is :failed and is_last)
-  claim result == @progress[attempt.step].effort(attempt.phase).stage and not @is_due(:end(attempt))
+  claim @progress[attempt.step].effort(attempt.phase)
+    == Effort { stage: result, attempts: attempt.number }
+  claim @has_done(:end(attempt)) and not @is_due(:end(attempt))
+  claim differs_only_at(old @progress, @progress, attempt)
   claim @completed
     == if attempt.phase is :action and outcome is :succeeded {
       old @completed + [attempt.step]
@@ -344,6 +384,32 @@ pub proof fn endings_are_complete(run: Run) {
               progress.compensation.stage is :succeeded
             }
     }
+  }
+}
+
+pub proof fn done_tasks_are_not_due(run: Run, task: Task) {
+  claim if run.has_done(task) { not run.is_due(task) }
+}
+
+// A run that has ended has no task and no gate left, so nothing changes it again.
+pub proof fn endings_are_final(run: Run, task: Task) {
+  claim if run.status() is :succeeded | :rolled_back { not run.is_due(task) }
+  claim if run.status() is :succeeded | :rolled_back {
+    run.has_given_up() or every step in 0..run.progress.size { not run.lacks_approval(step) }
+  }
+}
+
+// A run only waits for approval if a step really has nothing left to wait for but its gate.
+pub proof fn waits_only_at_a_gate(run: Run) {
+  claim if run.status() is :awaiting_approval {
+    (every progress in run.progress { progress.action.stage is not :gave_up })
+      and any step in 0..run.progress.size {
+        run.plan.steps[step].is_gated
+          and run.progress[step].approver is none
+          and every need in run.plan.prerequisites[step] {
+            run.progress[need].action.stage is :succeeded
+          }
+      }
   }
 }
 
