@@ -40,6 +40,16 @@ test "a failed step is tried again, until it gives up" {
   expect run.status() == :rolled_back and run.due_tasks().is_empty()
 }
 
+test wait_before {
+  1     => 0s
+  2     => 1s
+  3     => 2s
+  4     => 5s
+  5     => 15s
+  6     => 1m
+  1_000 => 1m
+}
+
 test "after a give-up, an attempt that's under way ends, but nothing else begins" {
   var run = start([step("bad"), step("slow"), step("ready")])
   run.begin(attempt(1))

@@ -1,4 +1,5 @@
 // These tests run the real server beside an empty database, on a simulated network and clock.
+import error
 import json
 import keys { FakeKeys }
 import tasks
@@ -198,6 +199,19 @@ test "a step is retried until it succeeds, or has had all its attempts" {
   })
 }
 
+test "setting up a host again replaces its delay and its faults, and leaves its state alone" {
+  with_server(() => {
+    ann = on_call(`{"delay_ms":1000,"faults":[{"action":"undrain"}]}`)
+    steps = [step("a"), counted("b"), Step { ..step("c"), action: :drain }]
+    expect reaches(ann, start_run(ann, steps), "succeeded")
+
+    set_up_host(ann, "web-1", `{"faults":[{"action":"set"}]}`)
+    host = ann.get("/hosts/web-1")
+    expect host.json_at("behavior") == `{"delay_ms":0,"faults":[{"action":"set"}]}`
+    expect host.json_at("state") == `{"is_drained":true,"settings":{"a":"on"},"restarts":{"b":1}}`
+  })
+}
+
 test "a run needs a runbook, and a host for each of its roles" {
   with_server(() => {
     ann = on_call()
@@ -257,6 +271,25 @@ test "a give-up is recorded and logged" {
   })
 }
 
+test "the record can't be changed, even by a statement that's sent straight to the database" {
+  with_server(() => {
+    ann = on_call()
+    run = start_run(ann, [step("a")])
+    expect reaches(ann, run, "succeeded")
+    recorded = events_of(ann, run)
+    with db.Db = test_db.of_scene() {
+      expect db.execute("update run_event set engineer = 'bo'") fails e
+        and e.log_tag() == "events_never_change"
+      expect db.execute("delete from run_event where kind = 'action_began'") fails e
+        and e.log_tag() == "events_are_kept"
+      expect db.execute("delete from run") fails error.Error { cause: :foreign_key(_), .. }
+      expect db.execute("truncate run_event") fails _
+    }
+
+    expect recorded.size == 4 and events_of(ann, run) == recorded
+  })
+}
+
 // ## Gates
 
 fn gated(take inner: Step) -> Step { Step { ..inner, is_gated: true } }
@@ -291,6 +324,32 @@ test "an admin can't approve their own run either" {
     root = signed_in("root")
     set_up_host(root, "web-1")
     expect approve(root, start_run(root, [gated(step("a"))]), "a").text_at("code") == "own_run"
+  })
+}
+
+test "an approval stands, and a run goes on, once their engineers' accounts are disabled" {
+  with_server(() => {
+    root = signed_in("root")
+    ids = ["ann", "bo"].map(name => add_account(root, name).text_at("id"))
+    (ann, bo) = (signed_in("ann"), signed_in("bo"))
+    set_up_host(ann, "web-1", `{"delay_ms":10000}`)
+    run = start_run(ann, [step("a"), gated(step("b", ["a"])), gated(step("c", ["b"]))])
+    expect approve(bo, run, "b").status() == 204
+
+    for id in ids {
+      expect root.post("/engineers/{id}/disable", "").status() == 204
+    }
+
+    expect step_statuses(root, run) == "running waiting waiting"
+    expect reaches(root, run, "awaiting_approval")
+    expect step_statuses(root, run) == "completed completed awaiting_approval"
+    expect root.get(run).text_at("steps.1.approved_by") == "bo"
+
+    expect approve(bo, run, "c").status() == 401
+    expect approve(root, run, "c").status() == 204
+    expect reaches(root, run, "succeeded")
+    expect story_of(root, run).starts_with("run_started ann")
+    expect story_of(root, run).contains("approved b bo")
   })
 }
 
@@ -368,6 +427,33 @@ test "a compensation that fails is retried until its host is mended" {
   })
 }
 
+// The whole seconds from each event of the kind `failed` to the next one. A job starts up to a
+// second after its time.
+fn waits_after(events: [history.Event], failed: history.Kind) -> List<Int> {
+  var waits = List<Int>()
+  for i, event in events {
+    if event.kind == failed { waits.push((events[i + 1].at - event.at).seconds()) }
+  }
+
+  waits
+}
+
+test "the waits between attempts are 1, 2, 5 and 15 seconds, and then a minute each" {
+  with_server(() => {
+    ann = on_call(
+      `{"faults":[{"action":"set","times":6},{"action":"unset","times":6},{"action":"drain"}]}`
+    )
+    patient = Step { ..undoable(step("a")), max_attempts: 7 }
+    run = start_run(ann, [patient, Step { ..doomed(["a"]), action: :drain }])
+    wait(5m)
+    expect reaches(ann, run, "rolled_back")
+
+    events = events_of(ann, run).filter(event => event.step == "a")
+    expect waits_after(events, :action_failed) == [1, 2, 5, 15, 60, 60]
+    expect waits_after(events, :compensation_failed) == [1, 2, 5, 15, 60, 60]
+  })
+}
+
 // ## Crashes and races
 
 // A host counts restarts, so this shows an action or a compensation that took effect twice.
@@ -424,6 +510,25 @@ test "a run goes on wherever the server is killed" {
     kill()
     start([])
     expect_undone_once(ann, run)
+  })
+}
+
+test "a crash costs a step no attempt" {
+  with_server(() => {
+    ann = on_call(`{"delay_ms":60000}`)
+    run = start_run(ann, [Step { ..counted("a"), max_attempts: 1 }])
+    for _ in 0..3 {
+      wait(5s)
+      expect step_statuses(ann, run) == "running"
+      kill()
+      start([])
+    }
+
+    expect reaches(ann, run, "succeeded")
+    expect ann.get(run).int_at("steps.0.attempts") == 1
+    expect story_of(ann, run)
+      == "run_started ann, action_began a, action_succeeded a, run_succeeded"
+    expect ann.get("/hosts/web-1").json_at("state.restarts") == `{"a":1}`
   })
 }
 
