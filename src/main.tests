@@ -11,6 +11,7 @@ import server/test_db
 import ./history
 import ./names { Name }
 import ./plans { Step }
+import ./review { review, steps_with }
 import ./simulator { Restart, SetSetting, UnsetSetting }
 
 with scenarios
@@ -382,10 +383,6 @@ fn doomed(needs: List<Name>) -> Step {
 
 const unhealthy: Str = `{"faults":[{"action":"check_health"}]}`
 
-fn steps_with(events: [history.Event], kind: history.Kind) -> List<Text> {
-  events.filter(event => event.kind == kind).filter_map(event => event.step)
-}
-
 test "a give-up undoes the completed steps, last first, and leaves the hosts as they were" {
   with_server(() => {
     (ann, since) = (on_call(unhealthy), checkpoint())
@@ -465,8 +462,38 @@ fn counted(name: Name, needs: List<Name> = []) -> Step {
   }
 }
 
+const two_hosts: Map<Text, Text> = Map.of_pairs([("web", "web-1"), ("db", "db-1")])
+
+// Reviews the whole record of a run that Ann started, and expects it to agree with what the run
+// shows, and with what its hosts went through. Its steps have to be `counted` or `doomed`.
+fn expect_true_record(client: TestClient, run: Str, steps: [Step]) {
+  events = events_of(client, run)
+  review(events, steps, two_hosts, "ann")
+
+  for shown in json.decode<ShownRun>(client.get(run).body).steps {
+    own = events.filter(event => event.step == shown.name)
+    expect shown.attempts == own.count(event => event.kind == :action_began)
+    expect shown.approved_by == own.first_where(event => event.kind == :approved)?.engineer
+  }
+
+  for name in Set.of(events.filter_map(event => event.host)) {
+    there = events.filter(event => event.host == name and event.action == :restart)
+    var restarts = Map<Text, Int>()
+    for done in steps_with(there, :action_succeeded) { restarts.increment(done) }
+    for undone in steps_with(there, :compensation_succeeded) { restarts.increment("undo-{undone}") }
+    host = json.decode<simulator.Host>(client.get("/hosts/{name}").body)
+    expect host.state.restarts == restarts
+  }
+}
+
+data ShownStep { name: Text, attempts: Int, approved_by: Text? }
+data ShownRun is json.Json { steps: List<ShownStep> }
+
+fn chain() -> List<Step> { [counted("a"), counted("b", ["a"]), doomed(["b"])] }
+
 fn expect_undone_once(client: TestClient, run: Str) {
   expect reaches(client, run, "rolled_back")
+  expect_true_record(client, run, chain())
   restarts = client.get("/hosts/web-1").json_at("state.restarts")
   expect restarts == `{"a":1,"b":1,"undo-b":1,"undo-a":1}`
   expect steps_with(events_of(client, run), :action_succeeded) == ["a", "b"]
@@ -477,7 +504,7 @@ fn expect_undone_once(client: TestClient, run: Str) {
 fn roll_back_under(disturb: fn(fn())) {
   with_server(() => {
     ann = on_call(unhealthy)
-    id = save_runbook(ann, [counted("a"), counted("b", ["a"]), doomed(["b"])]).int_at("id")
+    id = save_runbook(ann, chain()).int_at("id")
     starter = ann.with_header("idempotency-key", "tonight")
     disturb(() => {
       _ = post_run(starter, id)
@@ -504,12 +531,74 @@ test "a run goes on wherever the server is killed" {
   set_time_limit(5m)
   with_server(() => {
     ann = on_call(`{"delay_ms":1000,"faults":[{"action":"check_health"}]}`)
-    run = start_run(ann, [counted("a"), counted("b", ["a"]), doomed(["b"])])
+    run = start_run(ann, chain())
     wait(1s * each(0..6) + 300ms)
     expect ann.get(run).text_at("status") is "running" | "rolling_back"
     kill()
     start([])
     expect_undone_once(ann, run)
+  })
+}
+
+// a and b run side by side. The first attempt at a fails, as does the first to undo b. c needs both
+// and has a gate, and the check that follows it gives up.
+fn branching() -> List<Step> {
+  b = Step { ..counted("b"), host: "db", action: :drain }
+  [counted("a"), b, gated(counted("c", ["a", "b"])), doomed(["c"])]
+}
+
+// Returns Ann, who has set up the hosts for `branching`.
+fn on_call_for_branching(delay_ms: Int) -> TestClient {
+  fails_once = `{"action":"restart","times":1}`
+  ann = on_call(
+    "\{\"delay_ms\":{delay_ms},\"faults\":[{fails_once},\{\"action\":\"check_health\"}]}"
+  )
+  set_up_host(ann, "db-1", "\{\"delay_ms\":{delay_ms},\"faults\":[{fails_once}]}")
+  ann
+}
+
+fn expect_branching_undone(client: TestClient, run: Str) {
+  expect reaches(client, run, "rolled_back")
+  expect_true_record(client, run, branching())
+  events = events_of(client, run)
+  expect steps_with(events, :approved) == ["c"]
+  expect steps_with(events, :action_failed) == ["a", "check"]
+  expect steps_with(events, :compensation_failed) == ["b"]
+  expect steps_with(events, :compensation_succeeded).sorted() == ["a", "b", "c"]
+}
+
+test "whatever fails, a run with a gate, retries and steps side by side ends with a true record" {
+  set_time_limit(10m)
+  with_server(() => {
+    (ann, root) = (on_call_for_branching(0), signed_in("root"))
+    id = save_runbook(ann, branching()).int_at("id")
+    starter = ann.with_header("idempotency-key", "tonight")
+    simulate(() => {
+      _ = post_run(starter, id, json.encode(two_hosts))
+      wait(2s)
+      _ = approve(root, "/runs/1", "c")
+      wait(3s)
+    })
+
+    // Either request may have been cut off. A start that was rolled back has used up its id.
+    run = "/runs/{post_run(starter, id, json.encode(two_hosts)).int_at("id")}"
+    expect approve(root, run, "c").status() is 204 | 409
+    expect_branching_undone(ann, run)
+    expect ann.get("/runs").int_at("items.size") == 1
+  })
+}
+
+test "a run with a gate, retries and steps side by side goes on wherever the server is killed" {
+  set_time_limit(10m)
+  with_server(() => {
+    (ann, root) = (on_call_for_branching(1000), signed_in("root"))
+    run = start_run(ann, branching(), json.encode(two_hosts))
+    expect approve(root, run, "c").status() == 204
+    wait(1s * each(0..11) + 300ms)
+    expect ann.get(run).text_at("status") is "running" | "rolling_back"
+    kill()
+    start([])
+    expect_branching_undone(ann, run)
   })
 }
 

@@ -1,0 +1,98 @@
+// Reviews the record of a run that has ended, against SPEC.md and NOTES.md. It shares no code with
+// the engine, so that one slip can't change both.
+import ./history { Event }
+import ./plans { Step }
+import ./simulator
+
+// How an attempt is told: the kinds of event for its beginning, its success and its failure.
+data Kinds { began: history.Kind, succeeded: history.Kind, failed: history.Kind }
+
+const acting = Kinds { began: :action_began, succeeded: :action_succeeded, failed: :action_failed }
+
+const undoing = Kinds {
+  began: :compensation_began,
+  succeeded: :compensation_succeeded,
+  failed: :compensation_failed,
+}
+
+pub fn steps_with(events: [Event], kind: history.Kind) -> List<Text> {
+  events.filter(event => event.kind == kind).filter_map(event => event.step)
+}
+
+// `cast` has the host for each role.
+pub fn review(events: [Event], steps: [Step], cast: Map<Text, Text>, starter: Str) {
+  [first, .., last] = events else panic("a run has a start and an end")
+  expect first.kind == :run_started and first.engineer == starter
+  expect events.count(event => event.step is none) == 2
+
+  for i, event in events {
+    name = event.step else continue
+    step = steps.first_where(each => each.name == name) else panic("the runbook has that step")
+    expect_allowed(event, step, events[..i], starter)
+  }
+
+  for step in steps {
+    own = events.filter(event => event.step == some(Text(step.name)))
+    host = cast.get(step.host) else panic("each role has a host")
+    expect_whole_attempts(own, acting, host, step.action)
+    expect_whole_attempts(own, undoing, host, step.compensation)
+
+    failures = own.count(event => event.kind == :action_failed)
+    expect failures <= step.max_attempts
+    expect own.count(event => event.kind == :gave_up) == failures / step.max_attempts
+  }
+
+  completed = steps_with(events, :action_succeeded)
+  undone = steps_with(events, :compensation_succeeded)
+  if events.any(event => event.kind == :gave_up) {
+    owed = completed.filter(
+      name => steps.any(step => step.name == name and step.compensation is not none)
+    )
+    expect last.kind == :run_rolled_back and undone == owed.reversed()
+  } else {
+    expect last.kind == :run_succeeded and completed.size == steps.size and undone.is_empty()
+  }
+}
+
+// Expects that what came `before` an event allows it.
+fn expect_allowed(event: Event, step: Step, before: [Event], starter: Str) {
+  has_given_up = before.any(earlier => earlier.kind == :gave_up)
+  is_approved = steps_with(before, :approved).has(step.name)
+  match event.kind {
+    :approved => {
+      expect step.is_gated and not is_approved and not has_given_up
+      expect event.engineer is some(approver) and approver != starter
+    }
+    :action_began => {
+      expect step.needs.all(need => steps_with(before, :action_succeeded).has(need))
+      expect is_approved == step.is_gated and not has_given_up
+    }
+    :gave_up => {
+      expect before.last() is some(failure)
+        and failure.kind == :action_failed
+        and failure.step == event.step
+    }
+    :compensation_began => {
+      expect has_given_up and is_quiet(before, acting) and is_quiet(before, undoing)
+    }
+    else => {}
+  }
+}
+
+// Whether every attempt that has begun has ended.
+fn is_quiet(events: [Event], kinds: Kinds) -> Bool {
+  events.count(event => event.kind == kinds.began)
+    == events.count(event => event.kind == kinds.succeeded or event.kind == kinds.failed)
+}
+
+// Expects that each of one step's attempts begins and then ends, on the right host, that they're
+// numbered from 1, and that none follows a success.
+fn expect_whole_attempts(own: [Event], kinds: Kinds, host: Str, action: simulator.Action?) {
+  told = own.filter(event => [kinds.began, kinds.succeeded, kinds.failed].has(event.kind))
+  expect told.size % 2 == 0
+  for i, event in told {
+    expect (event.kind == kinds.began) == (i % 2 == 0) and event.attempt == i / 2 + 1
+    expect event.kind != kinds.succeeded or i == told.size - 1
+    expect event.host == host and action is some(asked) and event.action == simulator.type_of(asked)
+  }
+}
