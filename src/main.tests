@@ -5,7 +5,8 @@ import keys { FakeKeys }
 import tasks
 import server/db { Schema }
 import server/scenarios {
-  Reply, TestClient, anonymous, as_user, becomes_true, checkpoint, consistently, kill, start, wait,
+  Reply, TestClient, anonymous, as_user, becomes_true, checkpoint, consistently, kill, set_peer,
+  start, wait,
 }
 import server/test_db
 import ./history
@@ -618,6 +619,95 @@ test "a crash costs a step no attempt" {
     expect story_of(ann, run)
       == "run_started ann, action_began a, action_succeeded a, run_succeeded"
     expect ann.get("/hosts/web-1").json_at("state.restarts") == `{"a":1}`
+  })
+}
+
+// Keeps the runs' rows locked for 2 s, so that whatever would change one has to queue up.
+fn hold_runs() {
+  with db.Db = test_db.of_scene() {
+    db.transaction_no_retry(tx => {
+      tx.execute("select from run for update")
+      wait(2s)
+    })
+  }
+}
+
+test "an approval that races a give-up comes wholly before it, or is refused" {
+  with_server(() => {
+    (ann, root) =
+      (on_call(`{"delay_ms":1000,"faults":[{"action":"check_health"}]}`), signed_in("root"))
+    steps = [doomed([]), gated(counted("a"))]
+    run = start_run(ann, steps)
+    expect becomes_true(2s, () => step_statuses(ann, run) == "running awaiting_approval")
+
+    // The check ends, and joins the queue, between these two times.
+    is_first = each(true, false)
+    (_, reply) = tasks.all(hold_runs, () => {
+      wait(if is_first { 200ms } else { 1800ms })
+      expect step_statuses(ann, run) == "running awaiting_approval"
+      approve(root, run, "a")
+    })
+
+    expect if is_first { reply.status() == 204 } else { reply.text_at("code") == "given_up" }
+    wait(5s)
+    expect step_statuses(ann, run) == "gave_up canceled"
+    expect_true_record(ann, run, steps)
+    expect story_of(ann, run).contains("approved a root") == is_first
+  })
+}
+
+// Expects that the approval of a run's only step was saved with its event and its job, or not at
+// all, and that one which was acknowledged was saved.
+fn finish_approval(root: TestClient, run: Str, name: Name, reply: Reply) {
+  is_saved = root.get(run).text_at("status") != "awaiting_approval"
+  expect is_saved or reply.end is not :status(204)
+  if not is_saved {
+    expect story_of(root, run) == "run_started ann"
+    expect approve(root, run, name).status() == 204
+  }
+
+  expect reaches(root, run, "succeeded")
+  expect story_of(root, run)
+    == "run_started ann, approved {name} root, action_began {name}, action_succeeded {name}, run_succeeded"
+  expect root.get("/hosts/web-1").int_at("state.restarts.{name}") == 1
+}
+
+test "whatever fails, an approval is saved whole or not at all" {
+  set_time_limit(10m)
+  with_server(() => {
+    (ann, root) = (on_call(), signed_in("root"))
+    run = start_run(ann, [gated(counted("a"))])
+    finish_approval(root, run, "a", simulate(() => approve(root, run, "a")))
+  })
+}
+
+test "an approval is saved whole or not at all, wherever a crash cuts it off" {
+  set_time_limit(5m)
+  with_server(() => {
+    (ann, root) = (on_call(), signed_in("root"))
+
+    // Each round trip to the database takes 100 ms, and each kill comes 50 ms later than the last.
+    var cut_off = 0
+    loop {
+      name: Name = "s{cut_off}"
+      run = start_run(ann, [gated(counted(name))])
+      set_peer("sql", :slow(100ms))
+      (reply, _) = tasks.all(
+        () => approve(root, run, name),
+        () => {
+          wait(50ms * (cut_off + 1))
+          kill()
+        },
+      )
+
+      set_peer("sql", :ok)
+      start([])
+      finish_approval(root, run, name, reply)
+      if reply.end is :status(204) { break }
+      cut_off += 1
+    }
+
+    expect cut_off >= 10
   })
 }
 
