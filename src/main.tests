@@ -711,6 +711,50 @@ test "an approval is saved whole or not at all, wherever a crash cuts it off" {
   })
 }
 
+// The tables that a change to a run writes. server/jobs_sql keeps its jobs in st_call.
+type Written = run | record | jobs
+
+// Has the database refuse every new version of a run, every new event or every new job.
+fn refusing(written: Written, part: fn()) {
+  with db.Db = test_db.of_scene() {
+    _ = db.execute(
+      "create function refuse() returns trigger language plpgsql as 'begin raise exception ''no''; end'"
+    )
+    _ = db.execute(match written {
+      :run => "create trigger refuse before insert or update on run execute function refuse()"
+      :record => "create trigger refuse before insert on run_event execute function refuse()"
+      :jobs => "create trigger refuse before insert on st_call execute function refuse()"
+    })
+
+    part()
+    _ = db.execute("drop function refuse cascade")
+  }
+}
+
+test "nothing happens unless the run, its record and its jobs can all be saved" {
+  with_server(() => {
+    (ann, root) = (on_call(`{"delay_ms":2000}`), signed_in("root"))
+    steps = [counted("a"), counted("b", ["a"]), gated(counted("c"))]
+    run = start_run(ann, steps)
+    expect becomes_true(1s, () => story_of(ann, run) == "run_started ann, action_began a")
+
+    shown = ann.get(run).body
+    refusing(each(Written.all), () => {
+      expect post_run(ann, 1).status() == 500
+      expect approve(root, run, "c").status() == 500
+      wait(5s)
+      expect ann.get(run).body == shown and ann.get("/runs").int_at("items.size") == 1
+      expect story_of(ann, run) == "run_started ann, action_began a"
+      expect ann.get("/hosts/web-1").json_at("state.restarts") == `{}`
+    })
+
+    expect approve(root, run, "c").status() == 204
+    expect reaches(ann, run, "succeeded")
+    expect_true_record(ann, run, steps)
+    expect steps_with(events_of(ann, run), :action_began).sorted() == ["a", "b", "c"]
+  })
+}
+
 test "runs that share a host at the same time lose none of each other's actions" {
   with_server(() => {
     ann = on_call()
