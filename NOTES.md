@@ -26,6 +26,7 @@
 - Every engineer can see and use every host, runbook and run.
 - A saved runbook can't be edited or deleted. To change one, save another.
 - A runbook is shown with its steps in an order that they can run in.
+- If a runbook has several cycles, the error names the steps of one, each of which needs the next.
 - A runbook has 1 to 500 steps, in at most 256 KiB. A step has 1 to 1,000 attempts, and a host's
   delay is at most an hour.
 - The names of steps, roles, hosts, processes and settings have 1 to 64 of a-z, 0-9, `-`, `_` and

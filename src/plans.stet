@@ -1,7 +1,7 @@
 // Checks a runbook's steps, and puts them in an order that they can run in.
-import graph
 import json { Json }
 import ./names { Name }
+import ./ordering
 import ./simulator { Action }
 
 pub const max_steps = 500
@@ -41,34 +41,55 @@ fn are_earlier(names: [Name], positions: [Size], earlier: [Step]) -> Bool {
 pub type Invalid = repeated_name(Text) | unknown_step(Text) | cycle(List<Text>)
 
 pub fn Plan.new(written: [Step]) -> Plan {
+  claim terminates
+  claim never panics
   claim if succeeds {
     result.steps.size == written.size and every step in written { result.steps.has(step) }
   }
 
-  steps = in_running_order(written)
-  prerequisites = find_prerequisites(steps)
-  if not every at, step in steps { are_earlier(step.needs, prerequisites[at], steps[..at]) } {
-    panic("the steps are in running order")
+  claim if succeeds { has_unique_names(written) and has_unique_names(result.steps) }
+
+  // A runbook is only refused for a fault that it has, and the error names the steps at fault.
+  claim if fails :repeated_name(name) { is_repeated(name, written) }
+  claim if fails :unknown_step(name) { is_unknown(name, written) }
+  claim if fails :cycle(names) { is_cycle(names, written) and has_no_repeats(names) }
+
+  needs = find_prerequisites(written)
+  order = ordering.sort(needs) catch cycle {
+    fail Invalid.cycle(name_cycle(cycle.nodes, needs, written))
   }
 
-  Plan { steps, prerequisites }
+  Plan {
+    steps: order.nodes.map(node => written[node]),
+    prerequisites: order.nodes.map(node => needs[node].map(need => order.places[need])),
+  }
 }
 
-fn in_running_order(steps: [Step]) -> List<Step> {
-  needs = graph.Graph.of(find_prerequisites(steps), (edges, positions) => {
-    for position in positions { edges.add(position) }
-  })
+fn name_cycle(nodes: [Size], needs: [List<Size>], steps: [Step]) -> List<Text> {
+  proved require are_prerequisites(needs, steps) and has_unique_names(steps)
+  proved require ordering.is_cycle(nodes, needs)
+  claim is_cycle(result, steps) and has_no_repeats(result)
 
-  order = needs.reverse_toposort() catch cycle {
-    fail Invalid.cycle(cycle.nodes.map(node => steps[node].name))
+  names: List<Text> = nodes.map(node => steps[node].name)
+  prove every i, node in nodes {
+    next = if i + 1 < nodes.size { i + 1 } else { 0 }
+    steps[node].name == names[i] and has_need(steps[node], names[next])
   }
 
-  order.map(node => steps[node])
+  names
 }
 
 fn find_prerequisites(steps: [Step]) -> List<List<Size>> {
+  claim if fails :repeated_name(name) { is_repeated(name, steps) }
+  claim if fails :unknown_step(name) { is_unknown(name, steps) }
+  claim never fails :cycle(_)
+  claim if succeeds { has_unique_names(steps) and are_prerequisites(result, steps) }
+
   var positions = Map<Text, Size>()
   for at, step in steps {
+    invariant every name, position in positions { position < at and steps[position].name == name }
+    invariant every i in 0..at { positions.get(steps[i].name) == i }
+
     if positions.has(step.name) { fail Invalid.repeated_name(step.name) }
     positions[step.name] = at
   }
@@ -76,4 +97,66 @@ fn find_prerequisites(steps: [Step]) -> List<List<Size>> {
   steps.map(
     step => step.needs.map(name => positions.get(name) else fail Invalid.unknown_step(name))
   )
+}
+
+// ## What the claims mean
+
+pub spec fn has_unique_names(steps: [Step]) -> Bool {
+  every i in 0..steps.size {
+    every j in 0..i { steps[j].name != steps[i].name }
+  }
+}
+
+pub spec fn has_no_repeats(names: [Text]) -> Bool {
+  every i in 0..names.size {
+    every j in 0..i { names[j] != names[i] }
+  }
+}
+
+spec fn are_prerequisites(needs: [List<Size>], steps: [Step]) -> Bool {
+  needs.size == steps.size and every at, step in steps { are_earlier(step.needs, needs[at], steps) }
+}
+
+pub spec fn is_repeated(name: Str, steps: [Step]) -> Bool {
+  any i in 0..steps.size {
+    steps[i].name == name and any j in 0..i { steps[j].name == name }
+  }
+}
+
+pub spec fn is_unknown(name: Str, steps: [Step]) -> Bool {
+  (any step in steps { has_need(step, name) }) and every step in steps { step.name != name }
+}
+
+pub spec fn has_need(step: Step, name: Str) -> Bool {
+  any need in step.needs { need == name }
+}
+
+// Whether each of these steps needs the next, and the last needs the first.
+pub spec fn is_cycle(names: [Text], steps: [Step]) -> Bool {
+  names.size > 0 and every i, name in names {
+    next = if i + 1 < names.size { names[i + 1] } else { names[0] }
+    any step in steps { step.name == name and has_need(step, next) }
+  }
+}
+
+// No runbook that has a cycle gets a plan, whichever of its steps are in that cycle.
+pub proof fn cycles_are_refused(written: [Step], names: [Text]) {
+  claim if Plan(written) returns _ { not is_cycle(names, written) }
+
+  if Plan(written) returns plan {
+    if is_cycle(names, written) {
+      prove is_cycle(names, plan.steps)
+      none_is_in_a_cycle(plan, names, plan.steps.size)
+    }
+  }
+}
+
+// The first step of a plan that was in a cycle would need an earlier one that's in it too.
+proof fn none_is_in_a_cycle(plan: Plan, names: [Text], count: Size) {
+  require has_unique_names(plan.steps), is_cycle(names, plan.steps), count <= plan.steps.size
+  claim every at in 0..count {
+    every name in names { plan.steps[at].name != name }
+  }
+
+  if count > 0 { none_is_in_a_cycle(plan, names, count - 1) }
 }
