@@ -33,6 +33,12 @@ pub fn RunRow.host_of(self, step: Size) -> Text {
 
 // Returns the new run's id.
 pub fn start(edit tx: Tx, runbook_id: Int, take plan: Plan, cast: Cast, starter: Str) -> Int {
+  claim if succeeds {
+    last Run.new returned run and every task: Task {
+      if run.is_due(task) { has_added_job(result, task) }
+    }
+  }
+
   run = Run(plan, starter)
   started = row.required(tx.execute_one<RunRow>("""
     insert into {Runs.rows()} (runbook_id, started_by, hosts, state, status)
@@ -47,6 +53,15 @@ pub fn start(edit tx: Tx, runbook_id: Int, take plan: Plan, cast: Cast, starter:
 
 // Returns the events to log.
 pub fn approve(edit tx: Tx, run_id: Int, step_name: Str, approver: Str) -> List<Event> {
+  // An approval that's acknowledged has been saved, on the step that it names.
+  claim if succeeds {
+    any save(_, _, run, _) returned _ {
+      any step in 0..run.progress.size {
+        run.plan.steps[step].name == step_name and run.progress[step].approver == approver
+      }
+    }
+  }
+
   stored = error.found(tx.find_for_update<RunRow>(Runs.rows(), run_id))
   var run = copy stored.state.value
   step = error.found(run.plan.steps.find_where(each => each.name == step_name))
@@ -67,6 +82,19 @@ fn error_for(refusal: engine.Refusal) -> error.Error {
 // Saves a change to a run that's locked, with its events and the jobs that it makes due. Returns
 // all that it recorded.
 fn save(edit tx: Tx, before: RunRow, run: Run, take events: List<Event>) -> List<Event> {
+  claim if succeeds {
+    any Tx.save<Runs, sql.Everyone, RunRow>(_, _, _, after) returned _ {
+      identical(after, RunRow { ..before, state: AsText(run), status: run.status() })
+    }
+  }
+
+  // A task that was already due has a job from the change that made it so.
+  claim if succeeds {
+    every task: Task {
+      if run.is_due(task) and not before.state.value.is_due(task) { has_added_job(before.id, task) }
+    }
+  }
+
   status = run.status()
   tx.save(Runs.rows(), before, RunRow { ..before, state: AsText(run), status })
   for task in run.due_tasks() {
@@ -99,14 +127,27 @@ Tasks is Queue<Text> {
   Value = Work
 }
 
+spec fn has_added_job(run_id: Int, task: Task) -> Bool {
+  any add_job(_, work, _) returned _ { work == Work { run_id, task } }
+}
+
 fn schedule(edit tx: Tx, stored: RunRow, task: Task) {
+  claim if succeeds { has_added_job(stored.id, task) }
+
   wait = match task {
     :begin(attempt) => engine.wait_before(attempt.number)
     :end(attempt) => hosts.delay(edit tx, stored.host_of(attempt.step))
   }
 
+  add_job(edit tx, Work { run_id: stored.id, task }, wait)
+}
+
+// A claim can't read the value that a queue is given, so claims name this function instead.
+fn add_job(edit tx: Tx, work: Work, wait: Duration) {
+  claim if succeeds { Queue.add returned _ }
+
   at = if wait > 0s { some(Clock.now() + wait) } else { none }
-  Tasks {}.add(edit tx, "{stored.id}", Work { run_id: stored.id, task }, at)
+  Tasks {}.add(edit tx, "{work.run_id}", work, at)
 }
 
 // A host's failure is an outcome, and the job that meets it is done. A job itself only fails if
@@ -122,9 +163,26 @@ pub fn run_jobs() {
   Tasks {}.run_calls(:exact, (_: Text, job: jobs.Job<Work>) => do_work(job.value), job_options)
 }
 
-fn do_work(work: Work) { history.log(db.transaction(tx => carry_out(edit tx, work))) }
+fn do_work(work: Work) {
+  // A job whose change isn't committed fails, and so is kept.
+  claim if succeeds { db.transaction returned _ and carry_out returned _ }
+  claim before carry_out(_, carried) { carried == work }
+
+  history.log(db.transaction(tx => carry_out(edit tx, work)))
+}
 
 fn carry_out(edit tx: Tx, work: Work) -> List<Event> {
+  // A job that returns is removed, so its task has to have been done, or not be due.
+  claim if succeeds {
+    any Tx.find_for_update<RunRow>(_, _, _) returned some(locked) {
+      if locked.state.value.is_due(work.task) {
+        any save(_, _, run, _) returned _ { run.has_done(work.task) }
+      } else {
+        save never called and hosts.perform never called
+      }
+    }
+  }
+
   stored = tx.find_for_update<RunRow>(Runs.rows(), work.run_id) else panic("a run is never removed")
   var run = copy stored.state.value
 

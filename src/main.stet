@@ -17,6 +17,24 @@ import ./hosts
 import ./runbooks
 import ./runs
 
+// A run is only changed from the row that the same transaction has locked, so no change is lost.
+claim before executor.save(_, before, _, _) inside db.transaction {
+  last db.Tx.find_for_update<executor.RunRow> returned some(locked) and identical(locked, before)
+}
+
+// Nothing else writes, so the claims on these functions cover every change to a run or a host.
+claim never uses Db.write except [
+  executor.start,
+  executor.save,
+  hosts.set_up,
+  hosts.perform,
+  runbooks.save,
+  accounts.add_routes,
+  accounts.add_first_admin,
+]
+
+claim never uses executor.save except [executor.approve, executor.carry_out]
+
 fn add_routes(edit router: http.Router<Text>) {
   accounts.add_routes(edit router)
   hosts.add_routes(edit router)

@@ -5,8 +5,8 @@ import keys { FakeKeys }
 import tasks
 import server/db { Schema }
 import server/scenarios {
-  Reply, TestClient, anonymous, as_user, becomes_true, checkpoint, consistently, kill, set_peer,
-  start, wait,
+  Reply, TestClient, anonymous, as_user, becomes_true, checkpoint, consistently, day, kill,
+  move_clock, set_peer, start, wait,
 }
 import server/test_db
 import ./history
@@ -752,6 +752,19 @@ test "nothing happens unless the run, its record and its jobs can all be saved" 
     expect reaches(ann, run, "succeeded")
     expect_true_record(ann, run, steps)
     expect steps_with(events_of(ann, run), :action_began).sorted() == ["a", "b", "c"]
+  })
+}
+
+test "a job is kept, however long the database refuses its change" {
+  with_server(() => {
+    run = start_run(on_call(`{"delay_ms":2000}`), [Step { ..step("a"), max_attempts: 1 }])
+    refusing(:record, () => {
+      wait(5m)
+      move_clock(day * 100)
+      wait(1m)
+    })
+
+    expect reaches(signed_in("ann"), run, "succeeded")
   })
 }
 
