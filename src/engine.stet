@@ -175,6 +175,10 @@ pub spec fn Run.has_done(self, task: Task) -> Bool {
   }
 }
 
+pub spec fn Run.stage_of(self, attempt: Attempt) -> Stage? {
+  @progress.get(attempt.step).map(progress => progress.effort(attempt.phase).stage)
+}
+
 fn Run.next_task(self, step: Size, phase: Phase) -> Task? {
   effort = @progress[step].effort(phase)
   match effort.stage {
@@ -264,7 +268,7 @@ pub fn Run.approve(edit self, step: Size, approver: Str) {
 }
 
 // Whether every step is as it was, but for the action or the compensation that `attempt` is at.
-spec fn differs_only_at(was: [Progress], now: [Progress], attempt: Attempt) -> Bool {
+pub spec fn differs_only_at(was: [Progress], now: [Progress], attempt: Attempt) -> Bool {
   now.size == was.size and every step, progress in now {
     progress.approver == was[step].approver
       and (progress.action == was[step].action

@@ -33,6 +33,15 @@ pub fn RunRow.host_of(self, step: Size) -> Text {
 
 // Returns the new run's id.
 pub fn start(edit tx: Tx, runbook_id: Int, take plan: Plan, cast: Cast, starter: Str) -> Int {
+  claim before Run.new(planned, by) { planned == old plan and by == starter }
+  claim if succeeds {
+    any history.record(_, events) returned _ {
+      events is [event]
+        and event == Event { run_id: result, at: event.at, kind: :run_started, engineer: starter }
+        and Clock.now returned event.at
+    }
+  }
+
   claim if succeeds {
     last Run.new returned run and every task: Task {
       if run.is_due(task) { has_added_job(result, task) }
@@ -53,13 +62,23 @@ pub fn start(edit tx: Tx, runbook_id: Int, take plan: Plan, cast: Cast, starter:
 
 // Returns the events to log.
 pub fn approve(edit tx: Tx, run_id: Int, step_name: Str, approver: Str) -> List<Event> {
-  // An approval that's acknowledged has been saved, on the step that it names.
-  claim if succeeds {
-    any save(_, _, run, _) returned _ {
-      any step in 0..run.progress.size {
-        run.plan.steps[step].name == step_name and run.progress[step].approver == approver
-      }
+  // An approval that's acknowledged has been saved, on the step that it names and no other.
+  claim if succeeds { save returned _ }
+  claim before save(_, stored, run, _) {
+    any step in 0..run.progress.size {
+      run.plan.steps[step].name == step_name
+        and run.progress[step].approver == approver
+        and every other, was in stored.state.value.progress {
+          other == step or run.progress[other] == was
+        }
     }
+  }
+
+  claim before save(_, _, _, events) {
+    events is [event]
+      and event
+        == Event { run_id, at: event.at, kind: :approved, step: step_name, engineer: approver }
+      and last Clock.now returned event.at
   }
 
   stored = error.found(tx.find_for_update<RunRow>(Runs.rows(), run_id))
@@ -95,6 +114,20 @@ fn save(edit tx: Tx, before: RunRow, run: Run, take events: List<Event>) -> List
     }
   }
 
+  // The events are recorded once, and are followed by the run's ending if it has ended.
+  claim history.record.calls.size <= 1
+  claim if succeeds {
+    any history.record(_, recorded) returned _ { recorded == result }
+  }
+
+  claim if succeeds {
+    match run.status() {
+      :succeeded => adds_ending(old events, result, before.id, :run_succeeded)
+      :rolled_back => adds_ending(old events, result, before.id, :run_rolled_back)
+      :running | :awaiting_approval | :rolling_back => result == old events
+    }
+  }
+
   status = run.status()
   tx.save(Runs.rows(), before, RunRow { ..before, state: AsText(run), status })
   for task in run.due_tasks() {
@@ -107,6 +140,12 @@ fn save(edit tx: Tx, before: RunRow, run: Run, take events: List<Event>) -> List
 
   history.record(edit tx, events)
   events
+}
+
+spec fn adds_ending(given: [Event], recorded: [Event], run_id: Int, kind: history.Kind) -> Bool {
+  recorded.last() is some(ending)
+    and recorded == given + [ending]
+    and ending == Event { run_id, at: ending.at, kind }
 }
 
 table ending_of(status: Status) -> history.Kind? {
@@ -183,6 +222,38 @@ fn carry_out(edit tx: Tx, work: Work) -> List<Event> {
     }
   }
 
+  // A host is only asked once, at the end of an attempt that's under way, for what its step says.
+  claim before hosts.perform(_, host, action) {
+    not hosts.perform called
+      and work.task is :end(attempt)
+      and last Tx.find_for_update<RunRow> returned some(locked)
+      and locked.state.value.is_due(work.task)
+      and is_asked(locked, attempt, host, action)
+  }
+
+  // What's saved and recorded is what happened.
+  claim before save(_, stored, run, events) {
+    match work.task {
+      :begin(attempt) =>
+        run.stage_of(attempt) == :under_way and tells(events, stored, attempt, :under_way)
+      :end(attempt) => last hosts.perform returned outcome
+        and run.stage_of(attempt) is some(stage)
+        and stage is not :under_way
+        and (stage is :succeeded) == (outcome is :succeeded)
+        and tells(events, stored, attempt, stage)
+    }
+  }
+
+  claim before save(_, stored, run, _) {
+    not save called
+      and work.task is :begin(attempt) | :end(attempt)
+      and engine.differs_only_at(stored.state.value.progress, run.progress, attempt)
+  }
+
+  claim before save(_, _, _, events) {
+    every event in events { Clock.now returned event.at }
+  }
+
   stored = tx.find_for_update<RunRow>(Runs.rows(), work.run_id) else panic("a run is never removed")
   var run = copy stored.state.value
 
@@ -227,4 +298,40 @@ fn RunRow.event_of(self, attempt: Attempt, kind: history.Kind) -> Event {
     action: simulator.type_of(run.action_of(attempt)),
     attempt: attempt.number,
   }
+}
+
+// ## What the claims mean
+
+// Whether these are the host and the action that the runbook has for this attempt.
+spec fn is_asked(stored: RunRow, attempt: Attempt, host: Str, action: simulator.Action) -> Bool {
+  stored.state.value.plan.steps.get(attempt.step) is some(step)
+    and stored.hosts.value.get(step.host) is some(chosen)
+    and chosen == host
+    and if attempt.phase is :action { step.action == action } else { step.compensation == action }
+}
+
+// Whether `events` say that this attempt reached this stage, on which host, and no more.
+spec fn tells(events: [Event], stored: RunRow, attempt: Attempt, stage: Stage) -> Bool {
+  kinds: [history.Kind] = match (attempt.phase, stage) {
+    (:action, :under_way) => [:action_began]
+    (:action, :succeeded) => [:action_succeeded]
+    (:action, :idle) => [:action_failed]
+    (:action, :gave_up) => [:action_failed, :gave_up]
+    (:compensation, :under_way) => [:compensation_began]
+    (:compensation, :succeeded) => [:compensation_succeeded]
+    (:compensation, :idle | :gave_up) => [:compensation_failed]
+  }
+
+  stored.state.value.plan.steps.get(attempt.step) is some(step)
+    and events.size == kinds.size
+    and every i, event in events {
+      action = if attempt.phase is :action { some(step.action) } else { step.compensation }
+      event.kind == kinds[i]
+        and event.run_id == stored.id
+        and event.step is some(name)
+        and name == step.name
+        and event.host == stored.hosts.value.get(step.host)
+        and event.action == action.map(asked => simulator.type_of(asked))
+        and event.attempt == attempt.number
+    }
 }

@@ -39,7 +39,13 @@ pub data Event is Json, Row {
 
 // Call this in the change that the events describe. That holds the run's lock, so a run's events
 // are numbered in the order that they happened.
-pub fn record(edit tx: Tx, events: [Event]) { _ = tx.insert_all(Events.rows(), events) }
+pub fn record(edit tx: Tx, events: [Event]) {
+  claim if succeeds {
+    any Tx.insert_all<Events, sql.Everyone, Event>(_, _, items, _) returned _ { items == events }
+  }
+
+  _ = tx.insert_all(Events.rows(), events)
+}
 
 pub data Entry is Json, Row { id: Int, event: format.Flat<Event> }
 

@@ -24,6 +24,10 @@ pub fn add_routes(edit router: http.Router<Text>) {
 
 // Adds the host if it's new. Its state is left alone, so a fault can be mended during a run.
 fn set_up(_: SignedIn<Text>, edit tx: Tx, name: Name, behavior: Behavior) {
+  claim before Tx.save<Hosts, sql.Everyone, HostRow>(_, _, was, now) {
+    identical(now.simulation.value, Host { ..was.simulation.value, behavior })
+  }
+
   tx.execute("""
     insert into {Hosts.rows()} (name, simulation) values ({name}, {AsText(Host {})})
     on conflict (name) do nothing
@@ -65,5 +69,17 @@ pub fn delay(edit tx: Tx, name: Str) -> Duration {
 }
 
 pub fn perform(edit tx: Tx, name: Str, action: Action) -> Outcome {
+  // The host is asked once, and the state that this leaves it in is saved.
+  claim Host.perform.calls.size <= 1
+  claim if succeeds {
+    any Host.perform(host, asked) returned outcome {
+      asked == action
+        and outcome == result
+        and any Tx.save<Hosts, sql.Everyone, HostRow>(_, _, _, now) returned _ {
+          now.name == name and identical(now.simulation.value, host)
+        }
+    }
+  }
+
   change(edit tx, name, (edit host) => host.perform(action))
 }

@@ -29,11 +29,17 @@ data NewRun is Json { runbook_id: Int, hosts: Cast }
 data Started is Json { id: Int }
 
 fn start(caller: SignedIn<Text>, edit tx: Tx, new: NewRun) -> Created<Started> {
+  claim before executor.start(_, _, _, _, starter) { is_name_of(caller, starter) }
+
   plan = runbooks.plan_of(edit tx, new.runbook_id)
     else fail error.new(422, "there's no such runbook", code: "unknown_runbook")
   check_cast(edit tx, plan, new.hosts)
   starter = accounts.name_of(edit tx, caller)
   Created(Started { id: executor.start(edit tx, new.runbook_id, plan, new.hosts, starter) })
+}
+
+spec fn is_name_of(caller: SignedIn<Text>, name: Str) -> Bool {
+  any accounts.name_of(_, asked) returned found { asked.id == caller.id and found == name }
 }
 
 fn check_cast(edit tx: Tx, plan: Plan, cast: Cast) {
@@ -56,6 +62,12 @@ fn check_cast(edit tx: Tx, plan: Plan, cast: Cast) {
 }
 
 fn approve(caller: SignedIn<Text>, id: Int, step: Name) {
+  claim before executor.approve(_, run_id, step_name, approver) {
+    run_id == id and step_name == step and is_name_of(caller, approver)
+  }
+
+  claim if succeeds { db.transaction returned _ and executor.approve returned _ }
+
   events = db.transaction(tx => {
     approver = accounts.name_of(edit tx, caller)
     executor.approve(edit tx, id, step, approver)

@@ -34,3 +34,7 @@ test "a fault with no count never wears off" {
   for _ in 0..10 { expect host.perform(:drain) == :failed }
   expect not host.state.is_drained
 }
+
+test "faults and the record know an action by the type that it's written with" (action: Action) {
+  expect json.parse(json.encode(action)).at("type").text() == type_of(action).name
+}
