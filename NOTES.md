@@ -39,4 +39,6 @@
 - An approval stands, and a run goes on, even if the engineer's account is then disabled.
 - Runs may share a host, and don't wait for each other.
 - Setting up a host again replaces its delay and its faults, and leaves its state alone.
-- A crash can lose an event's line in the log, but not the event in the run's record.
+- Every event but a run's start has a line in the log. A crash can lose that line, but not the event
+  in the run's record.
+- The database refuses to change or delete an event in a run's record, whoever asks.

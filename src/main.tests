@@ -145,6 +145,29 @@ test "a runbook that can't be run isn't saved, and the error names the steps at 
   })
 }
 
+test "a saved runbook can't be edited or deleted" {
+  with_server(() => {
+    ann = engineer("ann")
+    runbook = "/runbooks/{save_runbook(ann, [step("a")]).int_at("id")}"
+    expect ann.call(each("PUT", "PATCH", "POST", "DELETE"), runbook, `{}`).status() == 405
+  })
+}
+
+test "a step has 1 to 1,000 attempts, a delay is at most an hour, and a runbook at most 256 KiB" {
+  with_server(() => {
+    ann = engineer("ann")
+    usual = `{"title":"Drain","steps":[{"name":"a","host":"web","action":{"type":"drain"},"max_attempts":3}]}`
+    for (attempts, status) in [(0, 400), (1, 201), (1_000, 201), (1_001, 400)] {
+      expect ann.post("/runbooks", usual.replace("3", "{attempts}")).status() == status
+    }
+
+    expect ann.post("/runbooks", usual.pad_end(256 * 1024)).status() == 201
+    expect ann.post("/runbooks", usual.pad_end(256 * 1024 + 1)).status() == 413
+    expect ann.put("/hosts/web-1", `{"delay_ms":3600000}`).status() == 204
+    expect ann.put("/hosts/web-1", `{"delay_ms":3600001}`).status() == 400
+  })
+}
+
 // ## Runs
 
 // Returns an engineer, who has set up the host web-1.
@@ -211,6 +234,15 @@ test "setting up a host again replaces its delay and its faults, and leaves its 
     host = ann.get("/hosts/web-1")
     expect host.json_at("behavior") == `{"delay_ms":0,"faults":[{"action":"set"}]}`
     expect host.json_at("state") == `{"is_drained":true,"settings":{"a":"on"},"restarts":{"b":1}}`
+  })
+}
+
+test "runs that share a host don't wait for each other" {
+  with_server(() => {
+    ann = on_call(`{"delay_ms":10000}`)
+    runs = [start_run(ann, [step("a")]), start_run(ann, [step("b")])]
+    wait(12s)
+    for run in runs { expect ann.get(run).text_at("status") == "succeeded" }
   })
 }
 
@@ -566,6 +598,25 @@ fn expect_branching_undone(client: TestClient, run: Str) {
   expect steps_with(events, :action_failed) == ["a", "check"]
   expect steps_with(events, :compensation_failed) == ["b"]
   expect steps_with(events, :compensation_succeeded).sorted() == ["a", "b", "c"]
+}
+
+test "each event after a run's start is logged once, with its run and its step" {
+  with_server(() => {
+    (ann, root) = (on_call_for_branching(0), signed_in("root"))
+    since = checkpoint()
+    run = start_run(ann, branching(), json.encode(two_hosts))
+    expect reaches(ann, run, "awaiting_approval")
+    expect approve(root, run, "c").status() == 204
+    expect_branching_undone(ann, run)
+
+    lines = since.log_lines().filter(line => line.contains(" run=1"))
+    events = events_of(ann, run)[1..]
+    expect lines.size == events.size
+    for i, event in events {
+      named = event.step.map(name => " step=\"{name}\"") else ""
+      expect lines[i].contains(": {event.kind} run=1{named}")
+    }
+  })
 }
 
 test "whatever fails, a run with a gate, retries and steps side by side ends with a true record" {
