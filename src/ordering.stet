@@ -57,7 +57,6 @@ pub fn sort(needs: [List<Size>]) -> Order fails Cycle {
   var root: Size = 0
 
   while root < needs.size {
-    invariant marks.size == needs.size and places.size == needs.size and met.size == needs.size
     invariant every node in 0..root { marks[node] is :placed }
     invariant is_path(path, needs)
     invariant every node in path { marks[node] is :on_path }

@@ -144,10 +144,7 @@ pub proof fn cycles_are_refused(written: [Step], names: [Text]) {
   claim if Plan(written) returns _ { not is_cycle(names, written) }
 
   if Plan(written) returns plan {
-    if is_cycle(names, written) {
-      prove is_cycle(names, plan.steps)
-      none_is_in_a_cycle(plan, names, plan.steps.size)
-    }
+    if is_cycle(names, written) { none_is_in_a_cycle(plan, names, plan.steps.size) }
   }
 }
 
