@@ -73,9 +73,30 @@ These are proved of the rules in src/engine.stet, for every runbook and every or
 - Only a step that completed is compensated, and only after a give-up. Its compensation doesn't start until those of all the steps that completed later have succeeded.
 - An action or a compensation that has succeeded is never tried again, and a run isn't `rolled_back` until every compensation that's owed has succeeded.
 - Until a give-up, every step that's ready is due to start. A run that's `running` or `rolling_back` always has a task that's due.
+- Beginning an attempt, ending one or approving a gate leaves every other step as it was. A task that's been done is never due again.
+- A run is only `awaiting_approval` if a step waits for nothing but its gate. One that has ended has no task that's due and no gate that can be approved.
 
-It's also proved that a failed attempt leaves its host's state as it was, and that a runbook's plan has as many steps as were written, and each of them.
+These are proved of checking a runbook, in src/plans.stet:
 
-That a saved runbook has no cycle is checked on every save, and whenever one is read. That only a cycle is refused as one, and that the error names its steps, is tested on every graph of four steps.
+- A runbook with a cycle gets no plan. One is only refused for a cycle, a repeated name or an unknown prerequisite that it really has, and the check always ends with an answer.
+- The names given for a cycle are steps that each need the next, with the last needing the first, and none is given twice.
+- A plan has just the steps that were written, each after those that it needs.
 
-The code that connects those rules to the world is only tested: who the caller is, that each task gets its job and reaches the right host, the record and the log. So is that an action or a compensation takes effect just once through crashes, lost replies and races.
+That the route saves the plan, and puts those names in its reply, is only tested.
+
+These are proved of the code that saves a run, in src/executor.stet and the modules around it:
+
+- A run is only changed from the row that the same transaction has locked.
+- A change that starts a run, or makes a task due, adds that task's job. A job only ends without an error once a transaction has done its task or found that it isn't due.
+- A host is asked at most once in that transaction, at the end of an attempt that's under way. It's the host and the action that the step names, and the outcome that's saved is the host's.
+- Each start, approval, beginning or end of an attempt, give-up and ending is recorded by the change that makes it, with its engineer or its host and a time read from the clock during that change. The engineer's name is the one that was looked up for the caller.
+- A failed attempt leaves its host's state as it was, and so does setting up the host again.
+
+Those proofs stop at the calls to the database and the job queue: they say what's passed to them, and not what they then do. So these are only tested:
+
+- That a transaction is saved whole or not at all, that the right rows are read and locked, and that a new run's row holds its state.
+- That a job reaches the queue as it was given, is run at its time, and is retried after a crash or a failure.
+- And so, that a run goes on to its end, and each action and compensation takes effect just once, through crashes, lost replies and races. Those tests compare the record with the spec's rules and with the hosts. The simulations try a sample of the possible faults, and `stet test --for 10m` tries more.
+- Who the caller is, what each action does to a host, the waits between attempts, the replies and the log.
+
+Two things are checked at run time. A run or a plan that's read from the database is tested against the rules about its state, such as that it has no cycle. And Postgres refuses to change or delete an event in the record.
