@@ -146,6 +146,7 @@ spec fn adds_ending(given: [Event], recorded: [Event], run_id: Int, kind: histor
   recorded.last() is some(ending)
     and recorded == given + [ending]
     and ending == Event { run_id, at: ending.at, kind }
+    and Clock.now returned ending.at
 }
 
 table ending_of(status: Status) -> history.Kind? {

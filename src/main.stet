@@ -34,6 +34,7 @@ claim never uses Db.write except [
 ]
 
 claim never uses executor.save except [executor.approve, executor.carry_out]
+claim never uses hosts.perform except [executor.carry_out]
 
 fn add_routes(edit router: http.Router<Text>) {
   accounts.add_routes(edit router)
