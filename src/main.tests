@@ -710,11 +710,11 @@ test "an approval that races a give-up comes wholly before it, or is refused" {
 // Expects that the approval of a run's only step was saved with its event and its job, or not at
 // all, and that one which was acknowledged was saved.
 fn finish_approval(root: TestClient, run: Str, name: Name, reply: Reply) {
-  is_saved = root.get(run).text_at("status") != "awaiting_approval"
-  expect is_saved or reply.end is not :status(204)
-  if not is_saved {
-    expect story_of(root, run) == "run_started ann"
-    expect approve(root, run, name).status() == 204
+  // A request whose client was cut off may still be running, so reading the run can't tell whether
+  // it will be saved. A second approval waits for it, and changes nothing if it was.
+  again = approve(root, run, name)
+  if reply.end is :status(204) or again.status() != 204 {
+    expect again.text_at("code") == "already_approved"
   }
 
   expect reaches(root, run, "succeeded")
