@@ -258,6 +258,19 @@ test "a run needs a runbook, and a host for each of its roles" {
   })
 }
 
+// A name of `size` characters, which ends with `number`.
+fn numbered(number: Int, size: Int) -> Name { number.zero_pad(size) }
+
+test "a run is started with 500 roles, though they and their hosts have the longest names" {
+  with_server(() => {
+    (ann, host) = (engineer("ann"), numbered(1, 64))
+    set_up_host(ann, host)
+    steps = List.filled_by(500, i => gated(Step { ..step("s{i}"), host: numbered(i, 64) }))
+    cast = Map.of(steps, each => (Text(each.host), Text(host)))
+    expect post_run(ann, save_runbook(ann, steps).int_at("id"), json.encode(cast)).status() == 201
+  })
+}
+
 // ## The record
 
 data Events is json.Json { items: List<history.Event> }
