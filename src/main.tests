@@ -271,6 +271,23 @@ test "a run is started with 500 roles, though they and their hosts have the long
   })
 }
 
+// This goes by the limits as they are, so it fails if one is raised and another isn't.
+test "whatever runbook is saved can be started, on whatever hosts" {
+  set_time_limit(2m)
+  var longest = 1
+  while Name.of("a".repeat(longest + 1)) is not none { longest += 1 }
+
+  with_server(() => {
+    (ann, host) = (engineer("ann"), numbered(1, each(1, longest)))
+    set_up_host(ann, host)
+    (roles, role_size) = (each(1, plans.max_steps), each(1, longest))
+    steps = List.filled_by(roles, i => gated(Step { ..step("s{i}"), host: numbered(i, role_size) }))
+    cast = json.encode(Map.of(steps, one => (Text(one.host), Text(host))))
+    written = if each(false, true) { json.pretty(cast, "        ") } else { cast }
+    expect post_run(ann, save_runbook(ann, steps).int_at("id"), written).status() == 201
+  })
+}
+
 // ## The record
 
 data Events is json.Json { items: List<history.Event> }
