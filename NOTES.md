@@ -29,6 +29,8 @@
 - If a runbook has several cycles, the error names the steps of one, each of which needs the next.
 - A runbook has 1 to 500 steps, in at most 256 KiB. A step has 1 to 1,000 attempts, and a host's
   delay is at most an hour.
+- A request to start a run has at most 128 KiB, which is room for any runbook's roles. Other than
+  that and a runbook, a request has at most 64 KiB.
 - The names of steps, roles, hosts, processes and settings have 1 to 64 of a-z, 0-9, `-`, `_` and
   `.`, and start with a letter or a digit.
 - The waits between attempts are 1, 2, 5 and 15 seconds, and then a minute each.

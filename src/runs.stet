@@ -18,7 +18,8 @@ import ./plans { Plan }
 import ./runbooks
 
 pub fn add_routes(edit router: http.Router<Text>) {
-  router.change("POST /runs", start)
+  // Each of a runbook's steps may have a role of its own, and this names a host for each.
+  router.with(http.Options { max_body: 128 << 10 }, group => group.change("POST /runs", start))
   router.write("POST /runs/:id/steps/:step/approve", approve)
   router.query("GET /runs/:id", show)
   router.read("GET /runs", list)
