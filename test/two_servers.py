@@ -1,51 +1,15 @@
 #!/usr/bin/env python3
 # Saves the largest runbooks. Then it runs one of STEPS steps on two copies of the built server,
 # which share a database, and kills one of them partway through.
-import http.client
 import json
 import os
-import subprocess
-import time
 
-PORTS = [int(os.environ["PORT"]), int(os.environ["PORT"]) + 1]
+from server import PASSWORD, PORT, call, log_in, start, wait_until
+
+PORTS = [PORT, PORT + 1]
 STEPS = int(os.environ.get("STEPS", 160))
 MAX_STEPS = 500
 MAX_BODY = 256 * 1024
-PASSWORD = "a phrase for this test"
-
-
-def call(method, path, body=None, token=None, port=PORTS[0]):
-    """Returns the response's status and its JSON body."""
-    headers = {"Content-Type": "application/json"}
-    if token:
-        headers["Authorization"] = f"Bearer {token}"
-    connection = http.client.HTTPConnection("127.0.0.1", port, timeout=60)
-    connection.request(method, path, None if body is None else json.dumps(body), headers)
-    response = connection.getresponse()
-    text = response.read()
-    connection.close()
-    return response.status, json.loads(text) if text else None
-
-
-def wait_until(condition, what):
-    deadline = time.monotonic() + 300
-    while not condition():
-        assert time.monotonic() < deadline, f"timed out waiting until {what}"
-        time.sleep(0.2)
-
-
-def start(port):
-    settings = {"PORT": str(port), "ADMIN_NAME": "root", "ADMIN_PASSWORD": PASSWORD}
-    with open(f"{port}.log", "w") as log:
-        server = subprocess.Popen(
-            [os.environ["PROGRAM"]], env={**os.environ, **settings}, stdout=subprocess.PIPE, stderr=log
-        )
-    assert server.stdout.readline().startswith(b"ready"), open(f"{port}.log").read()
-    return server
-
-
-def log_in(name):
-    return call("POST", "/login", {"name": name, "password": PASSWORD})[1]["token"]
 
 
 def step(name, needs):
