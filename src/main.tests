@@ -5,8 +5,8 @@ import keys { FakeKeys }
 import tasks
 import server/db { Schema }
 import server/scenarios {
-  Reply, TestClient, anonymous, as_user, becomes_true, checkpoint, consistently, day, kill,
-  move_clock, set_peer, start, wait,
+  Reply, TestClient, anonymous, as_user, becomes_true, checkpoint, consistently,
+  count_writes_containing, day, kill, move_clock, set_peer, start, wait,
 }
 import server/test_db
 import ./history
@@ -234,6 +234,39 @@ test "setting up a host again replaces its delay and its faults, and leaves its 
     host = ann.get("/hosts/web-1")
     expect host.json_at("behavior") == `{"delay_ms":0,"faults":[{"action":"set"}]}`
     expect host.json_at("state") == `{"is_drained":true,"settings":{"a":"on"},"restarts":{"b":1}}`
+  })
+}
+
+// An action of this type, on the setting or the process that has this name.
+fn action_on(name: Name, kind: simulator.ActionType, value: Str = "on") -> simulator.Action {
+  match kind {
+    :drain => :drain
+    :undrain => :undrain
+    :restart => :restart(Restart { process: name })
+    :set => :set(SetSetting { setting: name, value })
+    :unset => :unset(UnsetSetting { setting: name })
+    :check_health => :check_health
+  }
+}
+
+// Nothing limits what runs leave on a host, so work that grew with it would one day fail for good.
+test "no action, compensation or set-up writes again what others have left on its host" {
+  with_server(() => {
+    ann = on_call()
+    left: List<Name> = ["left-setting", "left-process"]
+    earlier = [step(left[0]), counted(left[1])]
+    expect reaches(ann, start_run(ann, earlier), "succeeded")
+    writes = left.map(name => count_writes_containing(name))
+    expect writes.all(count => count > 0)
+
+    kind = each(simulator.ActionType.all)
+    set_up_host(ann, "web-1", "\{\"faults\":[\{\"action\":\"{kind}\",\"times\":1}]}")
+    set_up_host(ann, "db-1", unhealthy)
+    later = Step { ..step("a"), action: action_on("a", kind), compensation: action_on("b", kind) }
+    run = start_run(ann, [later, Step { ..doomed(["a"]), host: "db" }], json.encode(two_hosts))
+    expect reaches(ann, run, "rolled_back")
+    expect step_statuses(ann, run) == "compensated gave_up"
+    expect left.map(name => count_writes_containing(name)) == writes
   })
 }
 
