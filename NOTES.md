@@ -40,6 +40,9 @@
 - A gate is approved once, and not after a give-up. It can't be refused, and it never times out.
 - An approval stands, and a run goes on, even if the engineer's account is then disabled.
 - Runs may share a host, and don't wait for each other.
+- A host may have any number of settings and processes. One that's too large to show, at over about
+  100 MB, can still be set up and used.
+- A setting's value is any text without a NUL.
 - Setting up a host again replaces its delay and its faults, and leaves its state alone.
 - Every event but a run's start has a line in the log. A crash can lose that line, but not the event
   in the run's record.

@@ -90,13 +90,14 @@ These are proved of the code that saves a run, in src/executor.stet and the modu
 - A change that starts a run, or makes a task due, adds that task's job. A job only ends without an error once a transaction has done its task or found that it isn't due.
 - A host is asked at most once in that transaction, at the end of an attempt that's under way. It's the host and the action that the step names, and the outcome that's saved is the host's.
 - Each start, approval, beginning or end of an attempt, give-up and ending is recorded by the change that makes it, with its engineer or its host and a time read from the clock during that change. The engineer's name is the one that was looked up for the caller.
-- A failed attempt leaves its host's state as it was, and so does setting up the host again.
+- An attempt that succeeds applies its action to its host once. A failed one applies nothing, and nor does setting up the host again.
+- Only a request to show a host calls the function that reads its whole state.
 
 Those proofs stop at the calls to the database and the job queue: they say what's passed to them, and not what they then do. So these are only tested:
 
 - That a transaction is saved whole or not at all, that the right rows are read and locked, and that a new run's row holds its state.
 - That a job reaches the queue as it was given, is run at its time, and is retried after a crash or a failure.
 - And so, that a run goes on to its end, and each action and compensation takes effect just once, through crashes, lost replies and races. Those tests compare the record with the spec's rules and with the hosts. The simulations try a sample of the possible faults, and `stet test --for 10m` tries more.
-- Who the caller is, what each action does to a host, the waits between attempts, the replies and the log.
+- Who the caller is, which attempts a host's faults fail, what each action does to a host, the waits between attempts, the replies and the log.
 
 Two things are checked at run time. A run or a plan that's read from the database is tested against the rules about its state, such as that it has no cycle. And Postgres refuses to change or delete an event in the record.

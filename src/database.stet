@@ -61,5 +61,35 @@ pub Migrations is db.Schema {
     ),
     db_rules.on_update("events_never_change", "run_event", "false"),
     db_rules.on_delete("events_are_kept", "run_event", "false"),
+    // An older build can't use a host after this, so it changes none that this build would miss.
+    db.step(
+      "split_host_state",
+      """
+        alter table host
+          add column is_drained boolean not null default false,
+          add column behavior json;
+        create table host_setting (
+          id bigserial,
+          host text not null references host,
+          name text not null,
+          value text not null,
+          primary key (host, name));
+        create table host_process (
+          id bigserial,
+          host text not null references host,
+          name text not null,
+          restarts bigint not null,
+          primary key (host, name));
+        insert into host_setting (host, name, value)
+          select name, key, value from host, json_each_text(simulation -> 'state' -> 'settings');
+        insert into host_process (host, name, restarts)
+          select name, key, value::bigint
+          from host, json_each_text(simulation -> 'state' -> 'restarts');
+        update host set
+          is_drained = (simulation -> 'state' ->> 'is_drained')::boolean,
+          behavior = simulation -> 'behavior';
+        alter table host alter column behavior set not null, drop column simulation
+        """,
+    ).block_rollback(),
   ]
 }

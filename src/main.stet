@@ -35,6 +35,10 @@ claim never uses Db.write except [
 
 claim never uses executor.save except [executor.approve, executor.carry_out]
 claim never uses hosts.perform except [executor.carry_out]
+claim never uses hosts.apply except [hosts.perform]
+
+// A host's state may be of any size, so no run and no set-up depends on reading it.
+claim never uses hosts.state_of except [hosts.show]
 
 fn add_routes(edit router: http.Router<Text>) {
   accounts.add_routes(edit router)

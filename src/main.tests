@@ -2,6 +2,8 @@
 import error
 import json
 import keys { FakeKeys }
+import random
+import sql
 import tasks
 import server/db { Schema }
 import server/scenarios {
@@ -20,8 +22,9 @@ with scenarios
 // The test database accepts any client, so its password is empty.
 with Keys, KeyChecks = FakeKeys.with_keys([("DATABASE_URL", "".bytes)])
 
+const admin_settings: [Str] = ["ADMIN_NAME=root", "ADMIN_PASSWORD=a long phrase of root"]
+
 fn with_server(scene: fn()) {
-  admin_settings = ["ADMIN_NAME=root", "ADMIN_PASSWORD=a long phrase of root"]
   test_db.run(main, database.Migrations.steps, settings: admin_settings, scene)
 }
 
@@ -93,6 +96,10 @@ fn set_up_host(by: TestClient, name: Str, behavior: Str = `{}`) {
   expect by.put("/hosts/{name}", behavior).status() == 204
 }
 
+fn state_of(client: TestClient, host: Str) -> hosts.State {
+  json.decode<hosts.Host>(client.get("/hosts/{host}").body).state
+}
+
 test "a host is added, and then given a fault" {
   with_server(() => {
     ann = engineer("ann")
@@ -102,6 +109,26 @@ test "a host is added, and then given a fault" {
     expect ann.get("/hosts/web-1").int_at("behavior.faults.0.times") == 2
     expect ann.get("/hosts").json_at("items") == `[{"name":"web-1"}]`
     expect ann.put("/hosts/web-1", `{"delay_ms":-1}`).status() == 400
+  })
+}
+
+test "a host that was saved as one row keeps its state and its behavior" {
+  saved: Sql = """
+    insert into host values ('web-1', '\{
+      "state": \{"is_drained": true, "settings": \{"b": "1", "a": "\\"é\\n"}, "restarts": \{"api": 2}},
+      "behavior": \{"delay_ms": 5, "faults": [\{"action": "set", "times": 1}]}}'),
+      ('web-2', '\{
+      "state": \{"is_drained": false, "settings": \{}, "restarts": \{}},
+      "behavior": \{"delay_ms": 0, "faults": []}}')
+    """
+  earlier = database.Migrations.steps[..11]
+  test_db.run(main, earlier, settings: admin_settings, inserts: [saved], () => {
+    root = signed_in("root")
+    host = root.get("/hosts/web-1")
+    expect host.json_at("state")
+      == `{"is_drained":true,"settings":{"b":"1","a":"\"é\n"},"restarts":{"api":2}}`
+    expect host.json_at("behavior") == `{"delay_ms":5,"faults":[{"action":"set","times":1}]}`
+    expect state_of(root, "web-2") == hosts.State {}
   })
 }
 
@@ -249,6 +276,54 @@ fn action_on(name: Name, kind: simulator.ActionType, value: Str = "on") -> simul
   }
 }
 
+// The behavior of a host that fails its next action of this type.
+fn fails_next(kind: simulator.ActionType) -> Text {
+  json.encode(simulator.Behavior { faults: [simulator.Fault { action: kind, times: 1 }] })
+}
+
+// What each action should do to its host.
+fn apply_to(edit state: hosts.State, action: simulator.Action) {
+  match action {
+    :drain => state.is_drained = true
+    :undrain => state.is_drained = false
+    :restart(restart) => state.restarts.increment(restart.process)
+    :set(set) => state.settings[set.setting] = set.value
+    :unset(unset) => _ = state.settings.swap_remove(unset.setting)
+    :check_health => {}
+  }
+}
+
+test "each action changes its own part of its own host, and only if it succeeds" {
+  set_time_limit(2m)
+  with_server(() => {
+    ann = engineer("ann")
+    names: List<Text> = ["web-1", "web-2"]
+    for name in names { set_up_host(ann, name) }
+
+    var expected = List.filled(2, hosts.State {}), rng = random.new(each(1, 2, 3))
+    for turn in 0..60 {
+      (at, kind) = (rng.below(2), simulator.ActionType.all[rng.below(6)])
+      action = action_on(numbered(rng.below(2), 1), kind, "'{turn}\" é")
+      succeeds = rng.below(4) > 0
+      set_up_host(ann, names[at], if succeeds { `{}` } else { fails_next(kind) })
+
+      cast = json.object().put("web", names[at]).finish()
+      run = start_run(ann, [Step { ..step("a"), action, max_attempts: 1 }], cast)
+      expect reaches(ann, run, if succeeds { "succeeded" } else { "rolled_back" })
+      if succeeds { apply_to(edit expected[at], action) }
+      expect names.map(name => state_of(ann, name)) == expected
+    }
+  })
+}
+
+// The database can't keep one in a host's setting, so its step would never end.
+test "a runbook that would set a value with a NUL isn't saved" {
+  with_server(() => {
+    with_nul = Step { ..step("a"), action: action_on("a", :set, "\0") }
+    expect save_runbook(engineer("ann"), [with_nul]).status() == 400
+  })
+}
+
 // Nothing limits what runs leave on a host, so work that grew with it would one day fail for good.
 test "no action, compensation or set-up writes again what others have left on its host" {
   with_server(() => {
@@ -260,7 +335,7 @@ test "no action, compensation or set-up writes again what others have left on it
     expect writes.all(count => count > 0)
 
     kind = each(simulator.ActionType.all)
-    set_up_host(ann, "web-1", "\{\"faults\":[\{\"action\":\"{kind}\",\"times\":1}]}")
+    set_up_host(ann, "web-1", fails_next(kind))
     set_up_host(ann, "db-1", unhealthy)
     later = Step { ..step("a"), action: action_on("a", kind), compensation: action_on("b", kind) }
     run = start_run(ann, [later, Step { ..doomed(["a"]), host: "db" }], json.encode(two_hosts))
@@ -577,8 +652,7 @@ fn expect_true_record(client: TestClient, run: Str, steps: [Step]) {
     var restarts = Map<Text, Int>()
     for done in steps_with(there, :action_succeeded) { restarts.increment(done) }
     for undone in steps_with(there, :compensation_succeeded) { restarts.increment("undo-{undone}") }
-    host = json.decode<simulator.Host>(client.get("/hosts/{name}").body)
-    expect host.state.restarts == restarts
+    expect state_of(client, name).restarts == restarts
   }
 }
 

@@ -1,4 +1,4 @@
-// A simulated host: what each action does to it, and how a rehearsal makes it fail.
+// A simulated host: the actions that it takes, and how a rehearsal makes them fail.
 import json { Json }
 import sql
 import ./names { Name }
@@ -31,24 +31,6 @@ pub fn type_of(action: Action) -> ActionType {
   }
 }
 
-// What actions change.
-pub data State {
-  is_drained: Bool = false,
-  settings: Map<Text, Text> = Map(),
-  restarts: Map<Text, Int> = Map(),
-}
-
-fn State.apply(edit self, action: Action) {
-  match action {
-    :drain => @is_drained = true
-    :undrain => @is_drained = false
-    :restart(restart) => @restarts.increment(restart.process)
-    :set(set) => @settings[set.setting] = set.value
-    :unset(unset) => _ = @settings.swap_remove(unset.setting)
-    :check_health => {}
-  }
-}
-
 // The next `times` actions of this type fail. With no `times`, they all do.
 pub data Fault { action: ActionType, times: Size? = none }
 
@@ -58,22 +40,14 @@ fn Fault.strikes(self, action: Action) -> Bool { @action == type_of(action) and 
 pub type DelayMs = Int where 0 <= it <= 3_600_000
 
 // What a team sets up for a rehearsal.
-pub data Behavior is Json { delay_ms: DelayMs = 0, faults: List<Fault> = [] }
-
-pub data Host { state: State = State {}, behavior: Behavior = Behavior {} }
-pub Host is Json { is_saved = true }
+pub data Behavior { delay_ms: DelayMs = 0, faults: List<Fault> = [] }
+pub Behavior is Json { is_saved = true }
 
 pub type Outcome = succeeded | failed
 
-pub fn Host.perform(edit self, action: Action) -> Outcome {
-  // So an action that's retried until it succeeds takes effect once.
-  claim if result is :failed { identical(@state, old @state) }
-
-  if edit @behavior.faults.first_where(fault => fault.strikes(action)) is some(fault) {
-    if fault.times is some(times) { fault.times = times - 1 }
-    return :failed
-  }
-
-  @state.apply(action)
-  :succeeded
+// Decides how an attempt at this action goes. A failure is counted against its fault.
+pub fn Behavior.decide(edit self, action: Action) -> Outcome {
+  edit fault = @faults.first_where(each => each.strikes(action)) else return :succeeded
+  if fault.times is some(times) { fault.times = times - 1 }
+  :failed
 }
