@@ -5,7 +5,9 @@ import keys { FakeKeys }
 import random
 import sql
 import tasks
+import server/access_test { Customer }
 import server/db { Schema }
+import server/request_search
 import server/scenarios {
   Reply, TestClient, anonymous, as_user, becomes_true, checkpoint, consistently,
   count_writes_containing, day, kill, move_clock, set_peer, start, wait,
@@ -992,4 +994,46 @@ test "a stranger can neither see nor do anything" {
     expect post_run(anonymous(), 1).status() == 401
     expect approve(anonymous(), run, "a").status() == 401
   })
+}
+
+// Engineers share everything, so this tests their roles. A run waits at a gate for one of them.
+fn set_up_team(name: Str) -> Customer {
+  root = signed_in("root")
+  (starter, second) = (engineer("{name}-starter"), engineer("{name}-second"))
+  leaver = "{name}-leaver"
+  leaver_id = add_account(root, leaver).text_at("id")
+  change =
+    json.object().put("old_password", "a long phrase of {leaver}").put("password", "their own")
+  disabled = as_user(leaver).with_login(signed_in(leaver).post("/password", change.finish()))
+  expect root.post("/engineers/{leaver_id}/disable", "").status() == 204
+
+  for host in two_hosts.values() { set_up_host(starter, host) }
+  steps = [gated(step("a")), gated(Step { ..step("b"), host: "db" })]
+  run = start_run(starter, steps, json.encode(two_hosts))
+  expect approve(second, run, "a").status() == 204
+  Customer {
+    people: [second, starter],
+    staff: [root],
+    staff_only: ["/engineers/*"],
+    refused: [(disabled, "/* except /login /healthz")],
+    never_changes: [
+      ([starter], "select id from run_event where kind = 'approved' and run_id = {run_id_of(run)}"),
+      ([second, starter], "select id, name, role from st_member"),
+    ],
+    never_sees: [([second, starter, root], "select stamp from st_member")],
+  }
+}
+
+fn run_id_of(run: Str) -> Int {
+  run.trim_prefix("/runs/").to_int() else panic("it's a run's path")
+}
+
+test "each route keeps to its roles" {
+  set_time_limit(5m)
+  access_test.run(with_server, set_up_team, [:shared("/*")], read_rows: test_db.rows)
+}
+
+test "no request panics or gets a 500" (seed: request_search.Seed) {
+  set_time_limit(5m)
+  request_search.run(with_server, seed, set_up_team, requests: 150)
 }
