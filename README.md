@@ -74,7 +74,7 @@ These are proved of the rules in src/engine.stet, for every runbook and every or
 - An action or a compensation that has succeeded is never tried again, and a run isn't `rolled_back` until every compensation that's owed has succeeded.
 - Until a give-up, every step that's ready is due to start. A run that's `running` or `rolling_back` always has a task that's due.
 - Beginning an attempt, ending one or approving a gate leaves every other step as it was. A task that's been done is never due again.
-- A run is only `awaiting_approval` if a step waits for nothing but its gate. One that has ended has no task that's due and no gate that can be approved.
+- A run is `rolling_back` or `rolled_back` just when a step has given up. Otherwise it's `awaiting_approval` just when a step waits for nothing but its gate. One that has ended has no task that's due and no gate that can be approved.
 
 These are proved of checking a runbook, in src/plans.stet:
 

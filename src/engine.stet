@@ -391,6 +391,12 @@ pub proof fn endings_are_complete(run: Run) {
   }
 }
 
+// A run is never shown as undone if nothing went wrong, or as going on if something did.
+pub proof fn only_a_give_up_rolls_back(run: Run) {
+  claim (run.status() is :rolling_back | :rolled_back)
+    == any progress in run.progress { progress.action.stage is :gave_up }
+}
+
 pub proof fn done_tasks_are_not_due(run: Run, task: Task) {
   claim if run.has_done(task) { not run.is_due(task) }
 }
@@ -414,6 +420,19 @@ pub proof fn waits_only_at_a_gate(run: Run) {
             run.progress[need].action.stage is :succeeded
           }
       }
+  }
+}
+
+// Approvers find runs by their status, so it never hides a step that waits only for its gate.
+pub proof fn open_gates_are_shown(run: Run, step: Size) {
+  require step < run.progress.size
+  claim if run.plan.steps[step].is_gated
+      and run.progress[step].approver is none
+      and (every need in run.plan.prerequisites[step] {
+        run.progress[need].action.stage is :succeeded
+      })
+      and (every other in run.progress { other.action.stage is not :gave_up }) {
+    run.status() is :awaiting_approval and run.step_status(step) is :awaiting_approval
   }
 }
 
