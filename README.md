@@ -86,6 +86,7 @@ That the route saves the plan, and puts those names in its reply, is only tested
 
 These are proved of the code that saves a run, in src/executor.stet and the modules around it:
 
+- A run is started with the plan that was looked up for the request's runbook, and with the request's hosts, once those have passed their check. The check itself is only tested.
 - A run is only changed from the row that the same transaction has locked.
 - A change that starts a run, or makes a task due, adds that task's job. A job only ends without an error once a transaction has done its task or found that it isn't due.
 - A host is asked at most once in that transaction, at the end of an attempt that's under way. It's the host and the action that the step names, and the outcome that's saved is the host's.

@@ -32,6 +32,16 @@ data Started is Json { id: Int }
 fn start(caller: SignedIn<Text>, edit tx: Tx, new: NewRun) -> Created<Started> {
   claim before executor.start(_, _, _, _, starter) { is_name_of(caller, starter) }
 
+  // It's the runbook that was asked for, on the hosts that were asked for, once they're checked.
+  claim before executor.start(_, runbook_id, plan, cast, _) {
+    runbook_id == new.runbook_id
+      and identical(cast, new.hosts)
+      and (any runbooks.plan_of(_, id) returned some(found) { id == runbook_id and found == plan })
+      and any check_cast(_, planned, checked) returned _ {
+        planned == plan and identical(checked, cast)
+      }
+  }
+
   plan = runbooks.plan_of(edit tx, new.runbook_id)
     else fail error.new(422, "there's no such runbook", code: "unknown_runbook")
   check_cast(edit tx, plan, new.hosts)
