@@ -91,6 +91,7 @@ These are proved of the code that saves a run, in src/executor.stet and the modu
 - A change that starts a run, or makes a task due, adds that task's job. A job only ends without an error once a transaction has done its task or found that it isn't due.
 - A host is asked at most once in that transaction, at the end of an attempt that's under way. It's the host and the action that the step names, and the outcome that's saved is the host's.
 - Each start, approval, beginning or end of an attempt, give-up and ending is recorded by the change that makes it, with its engineer or its host and a time read from the clock during that change. The engineer's name is the one that was looked up for the caller.
+- An attempt's outcome is decided once, from the faults in the host's row that the same transaction has locked.
 - An attempt that succeeds applies its action to its host once. A failed one applies nothing, and nor does setting up the host again.
 - Only a request to show a host calls the function that reads its whole state.
 

@@ -110,8 +110,14 @@ pub fn delay(edit tx: Tx, name: Str) -> Duration {
 }
 
 pub fn perform(edit tx: Tx, name: Str, action: Action) -> Outcome {
-  // The outcome is decided once, and what that uses up of a fault is saved.
+  // The outcome is decided once, by the host as it's locked, and what that uses up of a fault is
+  // saved.
   claim Behavior.decide.calls.size <= 1
+  claim before Behavior.decide(behavior, _) {
+    last Tx.find_for_update<HostRow> returned some(locked)
+      and identical(locked.behavior.value, behavior)
+  }
+
   claim if succeeds {
     any Behavior.decide(behavior, asked) returned outcome {
       asked == action

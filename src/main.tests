@@ -812,11 +812,11 @@ test "a crash costs a step no attempt" {
   })
 }
 
-// Keeps the runs' rows locked for 2 s, so that whatever would change one has to queue up.
-fn hold_runs() {
+// Keeps the rows that `lock` takes for 2 s, so that whatever would change one has to queue up.
+fn hold(lock: sql.Statement) {
   with db.Db = test_db.of_scene() {
     db.transaction_no_retry(tx => {
-      tx.execute("select from run for update")
+      tx.execute(lock)
       wait(2s)
     })
   }
@@ -832,11 +832,14 @@ test "an approval that races a give-up comes wholly before it, or is refused" {
 
     // The check ends, and joins the queue, between these two times.
     is_first = each(true, false)
-    (_, reply) = tasks.all(hold_runs, () => {
-      wait(if is_first { 200ms } else { 1800ms })
-      expect step_statuses(ann, run) == "running awaiting_approval"
-      approve(root, run, "a")
-    })
+    (_, reply) = tasks.all(
+      () => hold("select from run for update"),
+      () => {
+        wait(if is_first { 200ms } else { 1800ms })
+        expect step_statuses(ann, run) == "running awaiting_approval"
+        approve(root, run, "a")
+      },
+    )
 
     expect if is_first { reply.status() == 204 } else { reply.text_at("code") == "given_up" }
     wait(5s)
@@ -971,6 +974,21 @@ test "runs that share a host at the same time lose none of each other's actions"
     for run in runs { expect reaches(ann, "/runs/{run}", "succeeded") }
     host = ann.get("/hosts/web-1")
     expect host.int_at("state.restarts.a") == 3 and host.int_at("state.restarts.b") == 3
+  })
+}
+
+test "runs that meet a host's fault at the same time each use up one of its failures" {
+  with_server(() => {
+    ann = on_call(`{"delay_ms":1000,"faults":[{"action":"restart","times":2}]}`)
+    id = save_runbook(ann, [Step { ..counted("a"), max_attempts: 1 }]).int_at("id")
+    for _ in 0..3 { expect post_run(ann, id).status() == 201 }
+
+    // All three attempts end while the host's row is held, and so queue up for it.
+    hold("select from host for update")
+    wait(2s)
+    expect ann.get("/runs?status=rolled_back").int_at("items.size") == 2
+    expect ann.get("/runs?status=succeeded").int_at("items.size") == 1
+    expect state_of(ann, "web-1").restarts.get("a") == 1
   })
 }
 
