@@ -3,14 +3,27 @@
 ## Open questions about the spec
 - **What if a compensation fails?** The spec says that it runs exactly once, and also that it's
   retried. A failed attempt changes nothing on a simulated host, so it's tried until it succeeds,
-  and takes effect once. Earlier steps' compensations wait for it, however long that takes.
+  and takes effect once. Earlier steps' compensations wait for it, however long that takes. Nobody
+  can skip it or cancel a run.
 - **What happens to other steps that are under way at a give-up?** An attempt that has begun is
   allowed to end, and nothing is undone until it has. If it succeeds, its step is undone with the
   rest. A step that's between attempts isn't tried again.
 - **May a gate be approved before the run reaches it?** It may. The step still waits for its
   prerequisites.
 - **Who counts as a second person?** Any other account. Only an admin adds accounts, so an engineer
-  can't make a second one to approve their own run, but an admin could.
+  can't make a second one to approve their own run, but an admin can. An admin can also sign in as
+  an engineer who hasn't yet replaced the password that they were given, and the record then names
+  that engineer. The alternative is that admins start no runs.
+- **How is someone shut out?** An admin disables them by an id that only the replies to adding them
+  and to their own logins show, so one whose id was lost can't be. Nor can an admin. The
+  alternatives are a list of engineers, and a role above the admins'.
+- **Does the log have to be complete, or only the record?** Only the record is. A line is written
+  after its event is saved, so a crash or a lost reply from the database can lose it. The
+  alternative is a job for each line, which would lose none but could repeat one.
+- **How much may one engineer use?** There's no quota, and nothing is ever deleted. Each change to
+  a run also saves its whole runbook again, so a run of the largest takes about 200 MB of disk, or
+  1 GB if all its steps keep failing, until Postgres vacuums. The alternatives are quotas, and
+  keeping a run's progress apart from its runbook.
 
 ## What must always hold
 1. A runbook whose prerequisites form a cycle is never saved, and the error names the cycle's steps.
@@ -44,6 +57,5 @@
   100 MB, can still be set up and used.
 - A setting's value is any text without a NUL.
 - Setting up a host again replaces its delay and its faults, and leaves its state alone.
-- Every event but a run's start has a line in the log. A crash can lose that line, but not the event
-  in the run's record.
+- Every event but a run's start has a line in the log.
 - The database refuses to change or delete an event in a run's record, whoever asks.
