@@ -47,6 +47,7 @@ All routes but `/login` and `/healthz` need a bearer token. A list has `items`, 
 | `POST /logout` | Ends the session |
 | `POST /password` | Takes `old_password` and `password`, and returns a new `token` |
 | `POST /engineers` | For an admin. Takes `name` and `password`, and returns the account's `id` |
+| `GET /engineers` | For an admin. Lists every account's `id`, `name`, `role` (1 for an admin, or else 0) and `disabled`, oldest first |
 | `POST /engineers/:id/disable` | For an admin. Shuts an engineer out |
 | `PUT /hosts/:name` | Adds a host if it's new, and sets its `delay_ms` and `faults` |
 | `GET /hosts`, `GET /hosts/:name` | Lists the hosts, or shows one's `state` and `behavior` |

@@ -6,10 +6,11 @@ import json { Json }
 import system
 import server/account
 import server/auth
-import server/db { Tx }
+import server/db { Page, Tx }
 import server/http { Anyone, NoLimit, Request, Response, SignedIn, Staff }
 import server/members
 import server/members_sql
+import server/owned
 import server/verbs { Verbs }
 
 const accounts = members_sql.Accounts {}
@@ -18,6 +19,7 @@ pub const admin_role = 1
 
 pub fn add_routes(edit router: http.Router<Text>) {
   router.write("POST /logout", log_out)
+  router.read("GET /engineers", list)
   router.change("POST /engineers/:id/disable", disable)
 
   // These hash a password, so they get a longer time limit.
@@ -72,6 +74,25 @@ fn add_engineer(_: Staff<Text>, request: Request, new: NewEngineer) -> Response 
   members.sign_up(request, members.Login(new.name, new.password), accounts, (_, member) => {
     member.to_member().to_response(201)
   })
+}
+
+// All that the list shows of an account.
+data Listed is Json { id: Text, name: Text, role: Int, disabled: Bool }
+
+fn list(_: Staff<Text>, paging: owned.Wanted<100>) -> Page<Listed> {
+  wanted = paging.page()
+
+  // The library would start after any text. A real `next` is an account's id, and none is removed.
+  if wanted.after is some(id) and members_sql.get(id) is none {
+    fail error.bad_request("after has to be the value of next from an earlier page")
+  }
+
+  page = members_sql.list(wanted.after else "", wanted.limit)
+  items = page.items.map(member => {
+    Listed { id: member.id, name: member.name, role: member.role, disabled: member.disabled }
+  })
+
+  Page { items, next: page.next }
 }
 
 fn disable(admin: Staff<Text>, edit tx: Tx, id: Str) {

@@ -92,6 +92,148 @@ test "an engineer whom an admin disables is shut out" {
   })
 }
 
+// ## The list of accounts
+
+data Account is json.Json { id: Text, name: Text, role: Int, disabled: Bool }
+data AccountPage is json.Json { items: List<Account>, next: Text? }
+
+// It fails on any field but those above, so nothing else about an account can be shown.
+fn accounts_page(admin: TestClient, query: Str = "") -> AccountPage {
+  reply = admin.get("/engineers{query}")
+  expect reply.status() == 200
+  json.decode_strict<AccountPage>(reply.body)
+}
+
+fn AccountPage.names(self) -> List<Text> { @items.map(account => account.name) }
+
+// Returns the admin, who has added these engineers in order.
+fn admin_of(names: [Str]) -> TestClient {
+  root = signed_in("root")
+  for name in names { expect add_account(root, name).status() == 201 }
+  root
+}
+
+test "a new server lists just its admin" {
+  with_server(() => {
+    id = log_in("root", "a long phrase of root").text_at("id")
+    only_root = Account { id, name: "root", role: 1, disabled: false }
+    expect signed_in("root").get("/engineers").body == "\{\"items\":[{json.encode(only_root)}]}"
+  })
+}
+
+test "accounts are listed in the order that they were added, as adding them showed them" {
+  with_server(() => {
+    root = signed_in("root")
+    added = ["zoe", "ann", "Bo Li"].map(name => {
+      Account { id: add_account(root, name).text_at("id"), name, role: 0, disabled: false }
+    })
+
+    page = accounts_page(root)
+    expect page.names() == ["root", "zoe", "ann", "Bo Li"] and page.items[1..] == added
+  })
+}
+
+test "only an admin sees the list" {
+  with_server(() => {
+    path = each("/engineers", "/engineers?after=junk")
+    expect engineer("ann").get(path).status() == 403
+    expect anonymous().get(path).status() == 401
+  })
+}
+
+// The library takes a name with an @ for an unconfirmed address, which its search by name skips.
+test "an admin finds an engineer by their name, and shuts out just them" {
+  with_server(() => {
+    name = each("ann", "Ann Ünal", "ann@example.com")
+    root = admin_of(["zoe", name, "Bo Li"])
+    leaver = signed_in(name)
+    expect leaver.get("/runs").status() == 200
+
+    var page = accounts_page(root)
+    found = page.items.first_where(account => account.name == name) else panic("they're listed")
+    expect root.post("/engineers/{found.id}/disable", "").status() == 204
+    expect leaver.get("/runs").status() == 401
+
+    page.items[2].disabled = true
+    expect accounts_page(root) == page
+  })
+}
+
+test "neither a name that's taken nor a restart changes the list" {
+  with_server(() => {
+    root = admin_of(["zoe", "ann", "Bo Li"])
+    expect root.post("/engineers/{accounts_page(root).items[2].id}/disable", "").status() == 204
+    page = accounts_page(root)
+    expect add_account(root, "ANN").status() == 409
+    expect accounts_page(root) == page
+
+    kill()
+    start([])
+    expect accounts_page(root) == page
+  })
+}
+
+test "the list comes in pages of 100, with a next only if there are more" {
+  set_time_limit(2m)
+  with_server(() => {
+    root = admin_of(["zoe", "ann", "Bo Li"])
+    var names: List<Text> = ["root", "zoe", "ann", "Bo Li"]
+    for i in 1..=150 {
+      expect add_account(root, "e{i}").status() == 201
+      names.push("e{i}")
+      if names.size is 100 | 101 {
+        expect (accounts_page(root).next is none) == (names.size == 100)
+      }
+    }
+
+    first = accounts_page(root)
+    expect first.names() == names[..100] and first.items[99].name == "e96"
+    second = accounts_page(root, "?after={first.next else panic("there are more")}")
+    expect second.names() == names[100..] and second.items.size == 54 and second.next is none
+  })
+}
+
+test "the list of accounts takes and refuses the same queries as the list of hosts" {
+  with_server(() => {
+    root = admin_of(["ann"])
+    for (query, status) in [
+      ("after=junk", 400),
+      ("after=root", 400),
+      ("after=m{"0".repeat(32)}", 400),
+      ("after=%00", 400),
+      ("after=%ff", 400),
+      ("after=", 200),
+      ("limit=0", 400),
+      ("limit=100", 200),
+      ("limit=101", 400),
+    ] {
+      for list in ["/engineers", "/hosts"] { expect root.get("{list}?{query}").status() == status }
+    }
+
+    expect accounts_page(root, "?limit=1").names() == ["root"]
+  })
+}
+
+test "accounts that are added or disabled while the list is read don't push another off it" {
+  with_server(() => {
+    root = admin_of(["zoe", "ann"])
+    zoe = accounts_page(root).items[1].id
+    first = accounts_page(root, "?limit=2")
+    rest = "?after={first.next else panic("there are more")}"
+    (_, _, during) = simulate(only: [], () => {
+      tasks.all(
+        () => tasks.map(["al", "bo"], name => add_account(root, name).status()),
+        () => root.post("/engineers/{zoe}/disable", "").status(),
+        () => accounts_page(root, rest).names(),
+      )
+    })
+
+    expect during.first() == "ann"
+    expect accounts_page(root).items[1].disabled
+    expect accounts_page(root, rest).names().sorted() == ["al", "ann", "bo"]
+  })
+}
+
 // ## Hosts
 
 fn set_up_host(by: TestClient, name: Str, behavior: Str = `{}`) {
@@ -996,6 +1138,7 @@ test "a stranger can neither see nor do anything" {
   with_server(() => {
     run = start_run(on_call(), [gated(step("a"))])
     for path in [
+      "/engineers",
       "/hosts",
       "/hosts/web-1",
       "/runbooks",
