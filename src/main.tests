@@ -234,6 +234,41 @@ test "accounts that are added or disabled while the list is read don't push anot
   })
 }
 
+// ## When someone knew an admin's password
+
+test "an admin can't be disabled, by themselves or by another admin" {
+  with_server(() => {
+    kill()
+    start(["ADMIN_NAME=deputy", "ADMIN_PASSWORD=a long phrase of deputy"])
+    root = signed_in("root")
+    page = accounts_page(root)
+    expect page.names() == ["root", "deputy"]
+    for admin in page.items {
+      expect admin.role == 1 and root.post("/engineers/{admin.id}/disable", "").status() == 403
+    }
+
+    expect accounts_page(signed_in("deputy")) == page
+  })
+}
+
+test "changing an admin's password ends their other sessions, and a restart doesn't undo it" {
+  with_server(() => {
+    (first, second) = (signed_in("root"), signed_in("root"))
+    expect second.get("/engineers").status() == 200
+
+    change = `{"old_password":"a long phrase of root","password":"known to those who stay"}`
+    renewed = as_user("root").with_login(first.post("/password", change))
+    expect second.get("/engineers").status() == 401
+    expect renewed.get("/engineers").status() == 200
+
+    // ADMIN_PASSWORD is still the old one.
+    kill()
+    start([])
+    expect log_in("root", "a long phrase of root").status() == 401
+    expect log_in("root", "known to those who stay").status() == 200
+  })
+}
+
 // ## Hosts
 
 fn set_up_host(by: TestClient, name: Str, behavior: Str = `{}`) {
