@@ -37,6 +37,38 @@ This needs curl and jq. Ann starts a run on a host whose health checks fail, and
 
 The check gives up after three attempts, and then `flip` and `drain` are undone, in that order.
 
+## Shutting someone out
+
+Disabling an engineer takes their account's id, which an admin finds in the list of accounts. This goes on from the rehearsal, in bash, and reads every page of the list.
+
+    accounts() {
+      after=
+      while page=$(api $root "/engineers?after=$after"); do
+        jq -r '.items[] | [.id, .name, .disabled] | join("\t")' <<< "$page"
+        after=$(jq -r '.next // empty' <<< "$page")
+        [ -n "$after" ] || break
+      done
+    }
+
+    accounts | grep -iF 'ann'
+
+That prints the id, the name and `disabled` of each account whose name has "ann" in it, such as:
+
+    m0668a13e0df416fd818211fb0691e9a4	ann	false
+
+Disable the right one by its id:
+
+    api $root /engineers/m0668a13e0df416fd818211fb0691e9a4/disable -X POST
+
+Ann's tokens stop working at once, and she can't log in. She stays in the list, with `disabled` true. Her approvals stand, and her runs go on.
+
+## Limits
+
+- **A second person is any other account.** Admins may start runs, and they're trusted, since they make the accounts and know each first password. So nothing stops an admin from approving their own run as someone else.
+- **An admin can't be disabled.** When someone who knew an admin's password leaves, change it with `POST /password`, which ends that account's other sessions. Changing `ADMIN_PASSWORD` doesn't change the password of an account that exists.
+- **Only the record is complete.** The log may lose a line, in a crash or when a reply from the database is lost. So review a run from `GET /runs/:id/events`.
+- **There are no quotas,** and no host, runbook or run is ever deleted, so watch the database's disk. One run of the largest runbook takes about 200 MB until Postgres vacuums, or 1 GB if all its steps keep failing.
+
 ## The API
 
 All routes but `/login` and `/healthz` need a bearer token. A list has `items`, and a `next` to pass as `?after=` if there are more.
@@ -101,6 +133,7 @@ Those proofs stop at the calls to the database and the job queue: they say what'
 - That a transaction is saved whole or not at all, that the right rows are read and locked, and that a new run's row holds its state.
 - That a job reaches the queue as it was given, is run at its time, and is retried after a crash or a failure.
 - And so, that a run goes on to its end, and each action and compensation takes effect just once, through crashes, lost replies and races. Those tests compare the record with the spec's rules and with the hosts. The simulations try a sample of the possible faults, and `stet test --for 10m` tries more.
+- That only an admin sees the list of accounts, that it has every account and no secret, and that disabling shuts an engineer out.
 - Who the caller is, which attempts a host's faults fail, what each action does to a host, the waits between attempts, the replies and the log.
 
 Two things are checked at run time. A run or a plan that's read from the database is tested against the rules about its state, such as that it has no cycle. And Postgres refuses to change or delete an event in the record.
