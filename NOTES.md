@@ -20,7 +20,8 @@
   accounts and know each first password.
 - An admin can't be disabled. When someone who knew an admin's password leaves, the password is
   changed, which ends that account's other sessions.
-- There are no quotas.
+- There are no quotas. But adding accounts has a rate limit, of about 600 an hour from one address,
+  and gets 429 past it.
 - A saved runbook can't be edited or deleted. To change one, save another.
 - A runbook is shown with its steps in an order that they can run in.
 - If a runbook has several cycles, the error names the steps of one, each of which needs the next.
