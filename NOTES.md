@@ -1,16 +1,24 @@
 # Notes
 
+## Open question
+- Does a gate's deadline hold up the whole run, in the moment before its expiry is recorded? The
+  ticket only says that a late approval or refusal gets 409 `stopped`. So that this answer is always
+  true, the run counts as stopped from the deadline on: an abort, and an answer to any other gate,
+  get `stopped` too, no step starts, and the expiry is the cause.
+
 ## What must always hold
 1. A runbook whose prerequisites form a cycle is never saved, and the error names the cycle's steps.
 2. A step never starts before all its prerequisites have completed.
 3. A gated step never starts before its approval, and whoever started the run can't give that.
-4. Once a step has given up, no step starts.
-5. After a give-up, each completed step's compensation runs exactly once, in the reverse of the
-   order in which the steps completed.
-6. A run only stops at a gate or at its end, even if the server crashes.
-7. Every approval and every action is on record, with who or where, and when.
+4. Once a step has given up or the run is stopped, no step starts, and the run never succeeds.
+5. After a give-up or a stop, each completed step's compensation runs exactly once, in the reverse
+   of the order in which the steps completed, even through a crash.
+6. A run only stands still at a gate or at its end, even if the server crashes.
+7. Every approval, every stop and every action is on record, with who or where, and when.
 8. An admin can find and shut out any engineer, knowing only their name.
 9. Only an admin sees the list of accounts, and it never shows a password, a hash of one or a token.
+10. A gate never opens after it's refused or its time is up.
+11. A run is stopped at most once, and its cause never changes, even when requests race.
 
 ## Other rules
 - Every engineer can see and use every host, runbook and run.
@@ -33,20 +41,34 @@
   `.`, and start with a letter or a digit.
 - The waits between attempts are 1, 2, 5 and 15 seconds, and then a minute each.
 - A compensation that fails is retried until it succeeds, and takes effect once. Earlier steps'
-  compensations wait for it. Nobody can skip it or stop a run.
-- An attempt that's under way at a give-up is allowed to end, and nothing is undone until it has.
-  If it succeeds, its step is undone with the rest. A step that's between attempts isn't tried again.
+  compensations wait for it. Nobody can skip it, or resume a stopped run.
+- A run is stopped by an abort, a refused gate or an expired one. Only the first cause counts, be it
+  a stop or a give-up.
+- An attempt that's under way at a give-up or a stop is allowed to end, and nothing is undone until
+  it has. If it succeeds, its step is undone with the rest, even if it's the run's last. If it fails
+  and was the step's last, the step gives up. A step that's between attempts isn't tried again.
 - A step that gave up isn't compensated, since it changed nothing.
 - An action takes effect at the end of its host's delay. A crash costs a step no attempt.
 - A run is `awaiting_approval` while any step waits only for its gate, though others may go on.
 - A gate may be approved before the run reaches it. Its step still waits for its prerequisites.
-- A gate is approved once, and not after a give-up. It can't be refused, and it never times out.
+- A gate is approved once, and not after a give-up or a stop. It can be refused just when that
+  caller could approve it. The errors of both come in the order 404, `own_run`, `not_gated`,
+  `already_approved`, and then `stopped` or `given_up`.
+- A reason's characters are Unicode code points. Its white space is Unicode's, and the zero-width
+  spaces and joiners. A bad reason gets 400, whatever the state of the run.
+- A gate with no timeout waits for good. One that was approved in time, or whose run is already
+  being undone, never expires.
+- A deadline goes by the clock of the server that handles each change. An answer counts when it gets
+  its turn at the run, and not when it was sent.
+- `timeout_without_gate` names its steps in the order that they were written. A runbook's other
+  faults, such as a cycle, are reported first.
+- A request that's turned down records nothing.
 - An approval stands, and a run goes on, even if the engineer's account is then disabled.
 - Runs may share a host, and don't wait for each other.
 - A host may have any number of settings and processes. One that's too large to show, at over about
   100 MB, can still be set up and used.
 - A setting's value is any text without a NUL.
 - Setting up a host again replaces its delay and its faults, and leaves its state alone.
-- Every event but a run's start is logged. Only the record has to be complete, and the log may lose
-  a line.
+- Every event but a run's start is logged, a stop with its reason. Only the record has to be
+  complete, and the log may lose a line.
 - The database refuses to change or delete an event in a run's record, whoever asks.
