@@ -91,5 +91,13 @@ pub Migrations is db.Schema {
         alter table host alter column behavior set not null, drop column simulation
         """,
     ).block_rollback(),
+    // A run may have a million events before its cause.
+    db.step(
+      "index_causes",
+      """
+        create index concurrently if not exists run_event_causes on run_event (run_id, id)
+        where kind in ('gave_up', 'aborted', 'gate_refused', 'gate_expired')
+        """,
+    ),
   ]
 }

@@ -53,6 +53,15 @@ pub fn page(edit tx: Tx, run_id: Int, wanted: db.PageRequest) -> Page<Entry> {
   tx.page<Entry>(Events.rows().where("run_id = {run_id}"), "id", wanted)
 }
 
+// The event that began the run's rollback. Its kinds are those of the index run_event_causes.
+pub fn cause_of(edit tx: Tx, run_id: Int) -> Entry? {
+  tx.one<Entry>("""
+    select * from {Events.rows()}
+    where run_id = {run_id} and kind in ('gave_up', 'aborted', 'gate_refused', 'gate_expired')
+    order by id limit 1
+    """)
+}
+
 // Call this once the events have been committed, since a transaction may be run twice.
 pub fn log(events: [Event]) {
   for event in events {

@@ -622,6 +622,37 @@ test "a give-up is recorded and logged" {
   })
 }
 
+// Expects that the run's cause is its first event of this kind, just as the record shows it.
+fn expect_cause(client: TestClient, run: Str, kind: history.Kind) -> history.Event {
+  events = events_of(client, run)
+  at = events.find_where(event => event.kind == kind) else panic("the record has that event")
+  expect client.get(run).json_at("cause") == client.get("{run}/events").json_at("items.{at}")
+  events[at]
+}
+
+fn has_field(client: TestClient, run: Str, field: Str) -> Bool {
+  client.get(run).body.contains("\"{field}\":")
+}
+
+test "a rollback's cause is its run's first give-up, and other runs have none" {
+  with_server(() => {
+    ann = on_call(unhealthy)
+    set_up_host(ann, "db-1", `{"delay_ms":10000,"faults":[{"action":"check_health"}]}`)
+    expect reaches(ann, start_run(ann, [doomed([])]), "rolled_back")
+
+    steps = [Step { ..doomed([]), name: "slow", host: "db" }, doomed([])]
+    run = start_run(ann, steps, json.encode(two_hosts))
+    for status in ["rolling_back", "rolled_back"] {
+      expect reaches(ann, run, status)
+      expect expect_cause(ann, run, :gave_up).step == "check"
+    }
+
+    expect steps_with(events_of(ann, run), :gave_up) == ["check", "slow"]
+    fine = start_run(ann, [step("a")])
+    expect reaches(ann, fine, "succeeded") and not has_field(ann, fine, "cause")
+  })
+}
+
 test "the record can't be changed, even by a statement that's sent straight to the database" {
   with_server(() => {
     ann = on_call()

@@ -111,13 +111,15 @@ data StepView {
   approved_by: Text?,
 }
 
-data RunView is Json { summary: format.Flat<Summary>, steps: List<StepView> }
+data RunView is Json { summary: format.Flat<Summary>, cause: history.Entry?, steps: List<StepView> }
 
 fn show(_: SignedIn<Text>, edit tx: Tx, id: Int) -> RunView {
   summary = error.found(tx.find<Summary>(executor.runs(), id))
   stored = error.found(tx.find<RunRow>(executor.runs(), id))
   steps = List.filled_by(stored.state.value.progress.size, step => view_step(stored, step))
-  RunView { summary: format.Flat(summary), steps }
+  is_undoing = summary.status is :rolling_back | :rolled_back
+  cause = if is_undoing { history.cause_of(edit tx, id) } else { none }
+  RunView { summary: format.Flat(summary), cause, steps }
 }
 
 fn view_step(stored: RunRow, step: Size) -> StepView {
