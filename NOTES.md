@@ -70,5 +70,5 @@
 - A setting's value is any text without a NUL.
 - Setting up a host again replaces its delay and its faults, and leaves its state alone.
 - Every event but a run's start is logged, a stop with its reason. Only the record has to be
-  complete, and the log may lose a line.
+  complete: the log may lose a line, and it cuts a reason off at 1,000 bytes.
 - The database refuses to change or delete an event in a run's record, whoever asks.

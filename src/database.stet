@@ -99,5 +99,7 @@ pub Migrations is db.Schema {
         where kind in ('gave_up', 'aborted', 'gate_refused', 'gate_expired')
         """,
     ),
+    // An older build wouldn't see that a run is stopped, and would go on with it.
+    db.step("add_stop_reason", "alter table run_event add column reason text").block_rollback(),
   ]
 }

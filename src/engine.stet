@@ -28,13 +28,17 @@ fn Progress.effort(self, phase: Phase) -> Effort {
   }
 }
 
+// What called a run off.
+pub type Stop = aborted
+
 // Steps are known by their positions in the plan. `completed` lists them in the order that they
-// completed.
+// completed. A run only has a `stop` if that came before any give-up.
 pub type Run {
   pub readonly plan: Plan,
   pub readonly starter: Text,
   pub readonly progress: List<Progress>,
   completed: List<Size> = [],
+  pub readonly stop: Stop? = none,
 }
   claim @progress.size == @plan.steps.size
   claim every step in @completed {
@@ -62,24 +66,26 @@ pub type Run {
   // Whoever started the run approves none of its gates.
   claim every progress in @progress { progress.approver != some(@starter) }
 
-  // Once a step has given up, no step starts, and none is tried again.
+  // Once the run is stopped or a step has given up, no step starts or is tried again, no gate
+  // opens, and no other stop counts.
   claim every method {
-    if any progress in old @progress { progress.action.stage is :gave_up } {
-      every step, progress in @progress {
+    if (old self).is_called_off() {
+      @stop == old @stop and every step, progress in @progress {
         progress.action.attempts == (old @progress)[step].action.attempts
+          and progress.approver == (old @progress)[step].approver
       }
     }
   }
 
-  // A compensation only runs for a step that completed, after a give-up, when no action is under
-  // way. It never gives up itself.
+  // A compensation only runs for a step that completed, after a stop or a give-up, when no action
+  // is under way. It never gives up itself.
   // allow(slow-guard): a runbook has at most 500 steps
   claim every step, progress in @progress {
     if progress.compensation.has_started() {
       progress.action.stage is :succeeded
         and @plan.steps[step].compensation is not none
         and progress.compensation.stage is not :gave_up
-        and (any other in @progress { other.action.stage is :gave_up })
+        and (@stop is not none or any other in @progress { other.action.stage is :gave_up })
         and (every other in @progress { other.action.stage is not :under_way })
     }
   }
@@ -120,6 +126,9 @@ pub type Run {
     every step, was in old @progress { @progress[step].approver == was.approver }
   }
 
+  // Nothing else stops a run.
+  claim every method except [abort] { @stop == old @stop }
+
   // A task that's been done stays done, so a job that's repeated never finds its task due again.
   claim every method {
     every task: Task {
@@ -129,8 +138,13 @@ pub type Run {
 
 pub Run is Json { is_saved = true }
 
+// The claims' own version of `is_undoing`.
+pub spec fn Run.is_called_off(self) -> Bool {
+  @stop is not none or any progress in @progress { progress.action.stage is :gave_up }
+}
+
 pub fn Run.new(take plan: Plan, starter: Str) -> Run {
-  claim result.plan == plan and result.starter == starter
+  claim result.plan == plan and result.starter == starter and result.stop is none
   claim every progress in result.progress { progress == Progress {} }
 
   Run { progress: List.filled(plan.steps.size, Progress {}), plan, starter }
@@ -190,9 +204,9 @@ fn Run.next_task(self, step: Size, phase: Phase) -> Task? {
 
 fn Run.may_begin(self, step: Size, phase: Phase) -> Bool {
   match phase {
-    :action => @is_reached(step) and not @lacks_approval(step) and not @has_given_up()
+    :action => @is_reached(step) and not @lacks_approval(step) and not @is_undoing()
     // An action that's under way may yet complete, and would then be the first to undo.
-    :compensation => @has_given_up() and not @is_acting() and @next_to_undo() == step
+    :compensation => @is_undoing() and not @is_acting() and @next_to_undo() == step
   }
 }
 
@@ -216,9 +230,10 @@ fn Run.is_reached(self, step: Size) -> Bool {
   every i in 0..needs.size { @progress[needs[i]].action.stage is :succeeded }
 }
 
-pub fn Run.has_given_up(self) -> Bool {
-  @progress.any(progress => progress.action.stage is :gave_up)
-}
+fn Run.has_given_up(self) -> Bool { @progress.any(progress => progress.action.stage is :gave_up) }
+
+// Whether the run is being undone, or has been.
+fn Run.is_undoing(self) -> Bool { @stop is not none or @has_given_up() }
 
 // What the host is asked to do.
 pub fn Run.action_of(self, attempt: Attempt) -> Action {
@@ -241,14 +256,13 @@ pub table wait_before(number: Int) -> Duration {
 
 // ## Changes
 
-pub type Refusal = own_run | not_gated | already_approved | given_up
+pub type Refusal = own_run | not_gated | already_approved | stopped | given_up | succeeded
 
 // A gate may be approved before the run reaches it.
 pub fn Run.approve(edit self, step: Size, approver: Str) {
   require step < @progress.size
   spec is_open = (old @plan).steps[step].is_gated and (old @progress)[step].approver is none
-  spec is_over = any progress in old @progress { progress.action.stage is :gave_up }
-  claim succeeds == (approver != @starter and is_open and not is_over)
+  claim succeeds == (approver != @starter and is_open and not (old self).is_called_off())
   claim if succeeds {
     @progress[step] == Progress { ..(old @progress)[step], approver }
       and @completed == old @completed
@@ -263,8 +277,37 @@ pub fn Run.approve(edit self, step: Size, approver: Str) {
   if approver == @starter { fail Refusal.own_run }
   if not @plan.steps[step].is_gated { fail Refusal.not_gated }
   if @progress[step].approver is not none { fail Refusal.already_approved }
-  if @has_given_up() { fail Refusal.given_up }
+  @check_going_on()
   @progress[step].approver = approver
+}
+
+pub fn Run.abort(edit self) {
+  spec has_succeeded = every progress in old @progress { progress.action.stage is :succeeded }
+  claim if (old @stop) is not none {
+    fails :stopped
+  } else if (old self).is_called_off() {
+    fails :given_up
+  } else if has_succeeded {
+    fails :succeeded
+  } else {
+    succeeds
+  }
+
+  claim if succeeds {
+    @stop == :aborted and @progress == old @progress and @completed == old @completed
+  } else {
+    identical(self, old self)
+  }
+
+  @check_going_on()
+  if @status() is :succeeded { fail Refusal.succeeded }
+  @stop = :aborted
+}
+
+// Fails with whichever came first, if the run has been stopped or a step has given up.
+fn Run.check_going_on(self) {
+  if @stop is not none { fail Refusal.stopped }
+  if @has_given_up() { fail Refusal.given_up }
 }
 
 // Whether every step is as it was, but for the action or the compensation that `attempt` is at.
@@ -335,7 +378,7 @@ pub type Status = running | awaiting_approval | succeeded | rolling_back | rolle
 pub Status is Json, sql.Row
 
 pub fn Run.status(self) -> Status {
-  if @has_given_up() {
+  if @is_undoing() {
     return if @is_acting() or @next_to_undo() is not none { :rolling_back } else { :rolled_back }
   }
 
@@ -345,7 +388,7 @@ pub fn Run.status(self) -> Status {
 
 fn Run.is_at_gate(self, step: Size) -> Bool { @lacks_approval(step) and @is_reached(step) }
 
-// A step is `canceled` if another gave up before it could start, or be tried again.
+// A step is `canceled` if a stop or a give-up came before it could start, or be tried again.
 pub type StepStatus =
   | waiting
   | awaiting_approval
@@ -360,7 +403,7 @@ pub type StepStatus =
 pub fn Run.step_status(self, step: Size) -> StepStatus {
   Progress { action, compensation, .. } = @progress[step]
   match action.stage {
-    :idle if @has_given_up() => :canceled
+    :idle if @is_undoing() => :canceled
     :idle if action.has_started() => :retrying
     :idle if @is_at_gate(step) => :awaiting_approval
     :idle => :waiting
@@ -392,9 +435,8 @@ pub proof fn endings_are_complete(run: Run) {
 }
 
 // A run is never shown as undone if nothing went wrong, or as going on if something did.
-pub proof fn only_a_give_up_rolls_back(run: Run) {
-  claim (run.status() is :rolling_back | :rolled_back)
-    == any progress in run.progress { progress.action.stage is :gave_up }
+pub proof fn only_a_stop_or_a_give_up_rolls_back(run: Run) {
+  claim (run.status() is :rolling_back | :rolled_back) == run.is_called_off()
 }
 
 pub proof fn done_tasks_are_not_due(run: Run, task: Task) {
@@ -405,21 +447,20 @@ pub proof fn done_tasks_are_not_due(run: Run, task: Task) {
 pub proof fn endings_are_final(run: Run, task: Task) {
   claim if run.status() is :succeeded | :rolled_back { not run.is_due(task) }
   claim if run.status() is :succeeded | :rolled_back {
-    run.has_given_up() or every step in 0..run.progress.size { not run.lacks_approval(step) }
+    run.is_called_off() or every step in 0..run.progress.size { not run.lacks_approval(step) }
   }
 }
 
 // A run only waits for approval if a step really has nothing left to wait for but its gate.
 pub proof fn waits_only_at_a_gate(run: Run) {
   claim if run.status() is :awaiting_approval {
-    (every progress in run.progress { progress.action.stage is not :gave_up })
-      and any step in 0..run.progress.size {
-        run.plan.steps[step].is_gated
-          and run.progress[step].approver is none
-          and every need in run.plan.prerequisites[step] {
-            run.progress[need].action.stage is :succeeded
-          }
-      }
+    not run.is_called_off() and any step in 0..run.progress.size {
+      run.plan.steps[step].is_gated
+        and run.progress[step].approver is none
+        and every need in run.plan.prerequisites[step] {
+          run.progress[need].action.stage is :succeeded
+        }
+    }
   }
 }
 
@@ -431,7 +472,7 @@ pub proof fn open_gates_are_shown(run: Run, step: Size) {
       and (every need in run.plan.prerequisites[step] {
         run.progress[need].action.stage is :succeeded
       })
-      and (every other in run.progress { other.action.stage is not :gave_up }) {
+      and not run.is_called_off() {
     run.status() is :awaiting_approval and run.step_status(step) is :awaiting_approval
   }
 }
@@ -446,7 +487,7 @@ pub proof fn ready_steps_are_due(run: Run, step: Size) {
         run.progress[need].action.stage is :succeeded
       })
       and (not run.plan.steps[step].is_gated or progress.approver is not none)
-      and (every other in run.progress { other.action.stage is not :gave_up }) {
+      and not run.is_called_off() {
     run.next_task(step, :action) is some(:begin(_))
   }
 }

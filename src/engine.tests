@@ -114,6 +114,26 @@ test "a compensation outlasts its step's attempts, and holds up the earlier ones
   expect run.due_tasks() == [:begin(undo(1, 6))]
 }
 
+test "after an abort, nothing begins or is tried again, and what completes is undone first" {
+  var run = start([step("slow"), step("quick"), step("flaky"), step("ready"), gated(step("held"))])
+  run.begin(attempt(0))
+  run.make(attempt(1))
+  run.make(attempt(2), :failed)
+  run.abort()
+  expect run.status() == :rolling_back and run.due_tasks() == [:end(attempt(0))]
+  expect run.abort() fails :stopped
+  expect run.approve(4, "bo") fails :stopped
+  for at in 2..5 { expect run.step_status(at) == :canceled }
+
+  _ = run.end(attempt(0), :succeeded)
+  for at in [0, 1] {
+    expect run.due_tasks() == [:begin(undo(at))]
+    run.make(undo(at))
+  }
+
+  expect run.status() == :rolled_back and run.due_tasks().is_empty()
+}
+
 // ## Any runbook, in any order
 // This plays a run to its end, and judges it only by what its hosts and approvers saw.
 

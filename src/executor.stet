@@ -89,12 +89,31 @@ pub fn approve(edit tx: Tx, run_id: Int, step_name: Str, approver: Str) -> List<
   save(edit tx, stored, run, [event])
 }
 
+// Returns the events to log.
+pub fn abort(edit tx: Tx, run_id: Int, engineer: Str, reason: Str) -> List<Event> {
+  // An abort that's acknowledged has been saved and recorded, and it's the run's only stop.
+  claim if succeeds { save returned _ }
+  claim before save(_, stored, run, events) {
+    stops(stored.state.value, run, :aborted)
+      and events is [event]
+      and event == Event { run_id, at: event.at, kind: :aborted, engineer, reason }
+      and last Clock.now returned event.at
+  }
+
+  stored = error.found(tx.find_for_update<RunRow>(Runs.rows(), run_id))
+  var run = copy stored.state.value
+  run.abort() catch refusal { fail error_for(refusal) }
+  save(edit tx, stored, run, [Event { run_id, at: Clock.now(), kind: :aborted, engineer, reason }])
+}
+
 fn error_for(refusal: engine.Refusal) -> error.Error {
   match refusal {
     :own_run => error.forbidden("someone else has to approve your run", code: "own_run")
     :not_gated => error.conflict("that step has no gate", code: "not_gated")
     :already_approved => error.conflict("that step has been approved", code: "already_approved")
+    :stopped => error.conflict("that run has been stopped", code: "stopped")
     :given_up => error.conflict("a step of that run has given up", code: "given_up")
+    :succeeded => error.conflict("that run has succeeded", code: "succeeded")
   }
 }
 
@@ -258,7 +277,7 @@ fn carry_out(edit tx: Tx, work: Work) -> List<Event> {
   stored = tx.find_for_update<RunRow>(Runs.rows(), work.run_id) else panic("a run is never removed")
   var run = copy stored.state.value
 
-  // The job is being repeated after a crash, or a step has given up since it was added.
+  // The job is being repeated after a crash, or the run has been called off since it was added.
   if not run.is_due(work.task) { return [] }
 
   (attempt, stage) = match work.task {
@@ -302,6 +321,11 @@ fn RunRow.event_of(self, attempt: Attempt, kind: history.Kind) -> Event {
 }
 
 // ## What the claims mean
+
+// Whether a run that was going on now has this stop, with every step as it was.
+spec fn stops(was: Run, now: Run, stop: engine.Stop) -> Bool {
+  not was.is_called_off() and now.stop == stop and now.progress == was.progress
+}
 
 // Whether these are the host and the action that the runbook has for this attempt.
 spec fn is_asked(stored: RunRow, attempt: Attempt, host: Str, action: simulator.Action) -> Bool {

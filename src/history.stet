@@ -17,6 +17,7 @@ pub table Kind           | level: logging.Level {
   action_succeeded       | :info
   action_failed          | :warn
   gave_up                | :error
+  aborted                | :warn
   compensation_began     | :info
   compensation_succeeded | :info
   compensation_failed    | :warn
@@ -35,6 +36,7 @@ pub data Event is Json, Row {
   host: Text? = none,
   action: ActionType? = none,
   attempt: Int? = none,
+  reason: Text? = none,
 }
 
 // Call this in the change that the events describe. That holds the run's lock, so a run's events
@@ -71,6 +73,7 @@ pub fn log(events: [Event]) {
     if event.action is some(action) { fields.push(("action", "{action}")) }
     if event.attempt is some(attempt) { fields.push(("attempt", "{attempt}")) }
     if event.engineer is some(engineer) { fields.push(("engineer", "{engineer}")) }
+    if event.reason is some(reason) { fields.push(("reason", "{reason}")) }
     logging.log(event.kind.level, "{event.kind}", fields)
   }
 }

@@ -832,6 +832,131 @@ test "the waits between attempts are 1, 2, 5 and 15 seconds, and then a minute e
   })
 }
 
+// ## Stopping a run
+
+// The runbook of README.md's rehearsal.
+fn safe_mode() -> List<Step> {
+  flip = Step {
+    ..gated(step("flip", ["drain"])),
+    action: action_on("mode", :set, "safe"),
+    compensation: action_on("mode", :unset),
+  }
+
+  [
+    Step { ..step("drain"), action: :drain, compensation: :undrain },
+    flip,
+    Step { ..step("check", ["flip"]), action: :check_health },
+  ]
+}
+
+fn because(reason: Str) -> Text { json.object().put("reason", reason).finish() }
+
+fn abort(by: TestClient, run: Str, reason: Str = "Wrong host") -> Reply {
+  by.post("{run}/abort", because(reason))
+}
+
+fn is_conflict(reply: Reply, code: Str) -> Bool {
+  reply.status() == 409 and reply.text_at("code") == code
+}
+
+fn steps_reach(client: TestClient, run: Str, statuses: Str) -> Bool {
+  becomes_true(2m, () => step_statuses(client, run) == statuses)
+}
+
+// Ann aborts a run of `safe_mode` that waits at its gate.
+fn expect_abort_at_gate(ann: TestClient, run: Str) {
+  expect step_statuses(ann, run) == "completed awaiting_approval waiting"
+  expect not has_field(ann, run, "cause") and not has_field(ann, run, "expires_at")
+  expect state_of(ann, "web-1").is_drained
+
+  since = checkpoint()
+  expect abort(ann, run).status() == 204
+  expect reaches(ann, run, "rolled_back")
+  expect step_statuses(ann, run) == "compensated canceled canceled"
+  expect state_of(ann, "web-1") == hosts.State {}
+  cause = expect_cause(ann, run, :aborted)
+  expect cause.engineer == "ann" and cause.reason == "Wrong host" and cause.step is none
+  expect since.was_logged(`warn: aborted run=1 engineer="ann" reason="Wrong host"`)
+
+  expect is_conflict(approve(engineer("bo"), run, "flip"), "stopped")
+  expect is_conflict(abort(ann, run), "stopped")
+  expect story_of(ann, run).ends_with(
+    "action_succeeded drain, aborted ann, compensation_began drain, compensation_succeeded drain, run_rolled_back"
+  )
+}
+
+test "a run that's aborted at its gate is undone, and can't be approved" {
+  with_server(() => {
+    ann = on_call()
+    run = start_run(ann, safe_mode())
+    expect reaches(ann, run, "awaiting_approval")
+    expect_abort_at_gate(ann, run)
+    expect abort(ann, "/runs/2").status() == 404
+  })
+}
+
+test "a run with nothing to wait for or undo is rolled back at once" {
+  with_server(() => {
+    ann = on_call()
+    run = start_run(ann, [gated(step("a"))])
+    expect abort(ann, run).status() == 204
+    expect ann.get("/runs?status=rolled_back").int_at("items.size") == 1
+    expect story_of(ann, run) == "run_started ann, aborted ann, run_rolled_back"
+  })
+}
+
+test "an aborted run is undone though its last step succeeds, and one that has succeeded isn't" {
+  with_server(() => {
+    (ann, bo) = (on_call(`{"delay_ms":2000}`), engineer("bo"))
+    run = start_run(ann, safe_mode()[..1])
+    expect steps_reach(ann, run, "running") and abort(bo, run).status() == 204
+    expect reaches(ann, run, "rolled_back") and not state_of(ann, "web-1").is_drained
+    expect story_of(ann, run).ends_with(
+      "aborted bo, action_succeeded drain, compensation_began drain, compensation_succeeded drain, run_rolled_back"
+    )
+
+    other = start_run(ann, safe_mode()[..1])
+    expect reaches(ann, other, "succeeded") and is_conflict(abort(bo, other), "succeeded")
+    expect consistently(5s, () => state_of(ann, "web-1").is_drained)
+    expect story_of(ann, other).ends_with("action_succeeded drain, run_succeeded")
+  })
+}
+
+test "of an abort and a give-up, the first is the cause" {
+  with_server(() => {
+    ann = on_call(`{"delay_ms":2000,"faults":[{"action":"check_health"}]}`)
+    run = start_run(ann, [doomed([])])
+    expect steps_reach(ann, run, "running") and abort(ann, run).status() == 204
+    expect reaches(ann, run, "rolled_back") and step_statuses(ann, run) == "gave_up"
+    expect is_conflict(abort(ann, run), "stopped")
+    expect expect_cause(ann, run, :aborted).engineer == "ann"
+    expect story_of(ann, run)
+      .ends_with("aborted ann, action_failed check, gave_up check, run_rolled_back")
+
+    other = start_run(ann, [doomed([])])
+    expect reaches(ann, other, "rolled_back") and is_conflict(abort(ann, other), "given_up")
+    expect expect_cause(ann, other, :gave_up).step == "check"
+  })
+}
+
+test "a reason has 1 to 500 characters, isn't blank, has no NUL, and is kept as it's written" {
+  with_server(() => {
+    ann = on_call()
+    run = start_run(ann, safe_mode())
+    expect reaches(ann, run, "awaiting_approval")
+    story = story_of(ann, run)
+    expect ann.post("{run}/abort", `{}`).status() == 400
+    bad: List<Text> = ["", "   ", "\t\n\u{a0}\u{3000}", "a".repeat(501), "a\0"]
+    for reason in bad { expect abort(ann, run, reason).status() == 400 }
+    expect reaches(ann, run, "awaiting_approval") and story_of(ann, run) == story
+
+    good: List<Text> = ["x", "é".repeat(500), "🔥".repeat(500), " It's \"wrong\"\n\\ "]
+    reason = good[each(0..4)]
+    expect abort(ann, run, reason).status() == 204
+    expect expect_cause(ann, run, :aborted).reason == reason
+  })
+}
+
 // ## Crashes and races
 
 // A host counts restarts, so this shows an action or a compensation that took effect twice.
@@ -1220,6 +1345,7 @@ test "a stranger can neither see nor do anything" {
     expect save_runbook(anonymous(), [step("a")]).status() == 401
     expect post_run(anonymous(), 1).status() == 401
     expect approve(anonymous(), run, "a").status() == 401
+    expect abort(anonymous(), run).status() == 401
   })
 }
 

@@ -15,6 +15,12 @@ const undoing = Kinds {
   failed: :compensation_failed,
 }
 
+const stops: [history.Kind] = [:aborted]
+
+fn is_called_off(events: [Event]) -> Bool {
+  events.any(event => event.kind == :gave_up or stops.has(event.kind))
+}
+
 pub fn steps_with(events: [Event], kind: history.Kind) -> List<Text> {
   events.filter(event => event.kind == kind).filter_map(event => event.step)
 }
@@ -23,9 +29,15 @@ pub fn steps_with(events: [Event], kind: history.Kind) -> List<Text> {
 pub fn review(events: [Event], steps: [Step], cast: Map<Text, Text>, starter: Str) {
   [first, .., last] = events else panic("a run has a start and an end")
   expect first.kind == :run_started and first.engineer == starter
-  expect events.count(event => event.step is none) == 2
+  expect events.count(event => event.step is none and event.kind != :aborted) == 2
 
   for i, event in events {
+    if stops.has(event.kind) { expect not is_called_off(events[..i]) }
+    if event.kind == :aborted {
+      expect event.engineer is not none and event.reason is not none and event.step is none
+      expect steps_with(events[..i], :action_succeeded).size < steps.size
+    }
+
     name = event.step else continue
     step = steps.first_where(each => each.name == name) else panic("the runbook has that step")
     expect_allowed(event, step, events[..i], starter)
@@ -44,7 +56,7 @@ pub fn review(events: [Event], steps: [Step], cast: Map<Text, Text>, starter: St
 
   completed = steps_with(events, :action_succeeded)
   undone = steps_with(events, :compensation_succeeded)
-  if events.any(event => event.kind == :gave_up) {
+  if is_called_off(events) {
     owed = completed.filter(
       name => steps.any(step => step.name == name and step.compensation is not none)
     )
@@ -56,16 +68,16 @@ pub fn review(events: [Event], steps: [Step], cast: Map<Text, Text>, starter: St
 
 // Expects that what came `before` an event allows it.
 fn expect_allowed(event: Event, step: Step, before: [Event], starter: Str) {
-  has_given_up = before.any(earlier => earlier.kind == :gave_up)
+  is_undoing = is_called_off(before)
   is_approved = steps_with(before, :approved).has(step.name)
   match event.kind {
     :approved => {
-      expect step.is_gated and not is_approved and not has_given_up
+      expect step.is_gated and not is_approved and not is_undoing
       expect event.engineer is some(approver) and approver != starter
     }
     :action_began => {
       expect step.needs.all(need => steps_with(before, :action_succeeded).has(need))
-      expect is_approved == step.is_gated and not has_given_up
+      expect is_approved == step.is_gated and not is_undoing
     }
     :gave_up => {
       expect before.last() is some(failure)
@@ -73,7 +85,7 @@ fn expect_allowed(event: Event, step: Step, before: [Event], starter: Str) {
         and failure.step == event.step
     }
     :compensation_began => {
-      expect has_given_up and is_quiet(before, acting) and is_quiet(before, undoing)
+      expect is_undoing and is_quiet(before, acting) and is_quiet(before, undoing)
     }
     else => {}
   }

@@ -21,6 +21,7 @@ pub fn add_routes(edit router: http.Router<Text>) {
   // Each of a runbook's steps may have a role of its own, and this names a host for each.
   router.with(http.Options { max_body: 128 << 10 }, group => group.change("POST /runs", start))
   router.write("POST /runs/:id/steps/:step/approve", approve)
+  router.write("POST /runs/:id/abort", abort)
   router.query("GET /runs/:id", show)
   router.read("GET /runs", list)
   router.query("GET /runs/:id/events", list_events)
@@ -82,6 +83,27 @@ fn approve(caller: SignedIn<Text>, id: Int, step: Name) {
   events = db.transaction(tx => {
     approver = accounts.name_of(edit tx, caller)
     executor.approve(edit tx, id, step, approver)
+  })
+
+  history.log(events)
+}
+
+type Reason = Text
+  where it.char_count() <= 500 and not it.is_blank() and not it.has('\0'),
+    "must be 1 to 500 characters, not all white space, with no NUL"
+
+data Why is Json { reason: Reason }
+
+fn abort(caller: SignedIn<Text>, id: Int, why: Why) {
+  claim before executor.abort(_, run_id, engineer, reason) {
+    run_id == id and is_name_of(caller, engineer) and reason == why.reason
+  }
+
+  claim if succeeds { db.transaction returned _ and executor.abort returned _ }
+
+  events = db.transaction(tx => {
+    engineer = accounts.name_of(edit tx, caller)
+    executor.abort(edit tx, id, engineer, why.reason)
   })
 
   history.log(events)
