@@ -28,8 +28,8 @@ fn Progress.effort(self, phase: Phase) -> Effort {
   }
 }
 
-// What called a run off.
-pub type Stop = aborted
+// What called a run off, with the step whose gate did.
+pub type Stop = aborted | refused(Size)
 
 // Steps are known by their positions in the plan. `completed` lists them in the order that they
 // completed. A run only has a `stop` if that came before any give-up.
@@ -61,6 +61,11 @@ pub type Run {
     if @plan.steps[step].is_gated and progress.action.has_started() {
       progress.approver is not none
     }
+  }
+
+  // A gate that stopped the run is never open.
+  claim if @stop is some(:refused(step)) {
+    step < @progress.size and @plan.steps[step].is_gated and @progress[step].approver is none
   }
 
   // Whoever started the run approves none of its gates.
@@ -127,7 +132,7 @@ pub type Run {
   }
 
   // Nothing else stops a run.
-  claim every method except [abort] { @stop == old @stop }
+  claim every method except [abort, refuse] { @stop == old @stop }
 
   // A task that's been done stays done, so a job that's repeated never finds its task due again.
   claim every method {
@@ -261,8 +266,7 @@ pub type Refusal = own_run | not_gated | already_approved | stopped | given_up |
 // A gate may be approved before the run reaches it.
 pub fn Run.approve(edit self, step: Size, approver: Str) {
   require step < @progress.size
-  spec is_open = (old @plan).steps[step].is_gated and (old @progress)[step].approver is none
-  claim succeeds == (approver != @starter and is_open and not (old self).is_called_off())
+  claim succeeds == (old self).may_answer(step, approver)
   claim if succeeds {
     @progress[step] == Progress { ..(old @progress)[step], approver }
       and @completed == old @completed
@@ -274,11 +278,37 @@ pub fn Run.approve(edit self, step: Size, approver: Str) {
     if other != step { @progress[other] == was }
   }
 
-  if approver == @starter { fail Refusal.own_run }
+  @check_answer(step, approver)
+  @progress[step].approver = approver
+}
+
+pub fn Run.refuse(edit self, step: Size, engineer: Str) {
+  require step < @progress.size
+  claim succeeds == (old self).may_answer(step, engineer)
+  claim if succeeds {
+    @stop == :refused(step) and @progress == old @progress and @completed == old @completed
+  } else {
+    identical(self, old self)
+  }
+
+  @check_answer(step, engineer)
+  @stop = :refused(step)
+}
+
+// Whether this engineer may approve this step's gate, or refuse it.
+spec fn Run.may_answer(self, step: Size, engineer: Str) -> Bool {
+  step < @progress.size
+    and engineer != @starter
+    and @plan.steps[step].is_gated
+    and @progress[step].approver is none
+    and not @is_called_off()
+}
+
+fn Run.check_answer(self, step: Size, engineer: Str) {
+  if engineer == @starter { fail Refusal.own_run }
   if not @plan.steps[step].is_gated { fail Refusal.not_gated }
   if @progress[step].approver is not none { fail Refusal.already_approved }
   @check_going_on()
-  @progress[step].approver = approver
 }
 
 pub fn Run.abort(edit self) {
@@ -396,6 +426,7 @@ pub type StepStatus =
   | retrying
   | completed
   | gave_up
+  | refused
   | canceled
   | compensating
   | compensated
@@ -403,6 +434,7 @@ pub type StepStatus =
 pub fn Run.step_status(self, step: Size) -> StepStatus {
   Progress { action, compensation, .. } = @progress[step]
   match action.stage {
+    :idle if @stop == :refused(step) => :refused
     :idle if @is_undoing() => :canceled
     :idle if action.has_started() => :retrying
     :idle if @is_at_gate(step) => :awaiting_approval

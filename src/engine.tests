@@ -134,6 +134,15 @@ test "after an abort, nothing begins or is tried again, and what completes is un
   expect run.status() == :rolled_back and run.due_tasks().is_empty()
 }
 
+test "a gate that's refused never opens, and no other does" {
+  var run = start([step("a"), gated(step("b", ["a"])), gated(step("c"))])
+  run.refuse(1, "bo")
+  expect run.approve(each(1, 2), "cy") fails :stopped
+  expect run.refuse(each(1, 2), "cy") fails :stopped
+  expect [0, 1, 2].map(at => run.step_status(at)) == [:canceled, :refused, :canceled]
+  expect run.status() == :rolled_back and run.due_tasks().is_empty()
+}
+
 // ## Any runbook, in any order
 // This plays a run to its end, and judges it only by what its hosts and approvers saw.
 

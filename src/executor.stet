@@ -90,6 +90,33 @@ pub fn approve(edit tx: Tx, run_id: Int, step_name: Str, approver: Str) -> List<
 }
 
 // Returns the events to log.
+pub fn refuse(edit tx: Tx, run_id: Int, step_name: Str, engineer: Str, reason: Str) -> List<Event> {
+  // A refusal that's acknowledged has been saved and recorded, and it's the run's only stop.
+  claim if succeeds { save returned _ }
+  claim before save(_, stored, run, _) {
+    any step in 0..run.progress.size {
+      run.plan.steps[step].name == step_name
+        and engineer != run.starter
+        and stops(stored.state.value, run, :refused(step))
+    }
+  }
+
+  claim before save(_, _, _, events) {
+    events is [event]
+      and event
+        == Event { run_id, at: event.at, kind: :gate_refused, step: step_name, engineer, reason }
+      and last Clock.now returned event.at
+  }
+
+  stored = error.found(tx.find_for_update<RunRow>(Runs.rows(), run_id))
+  var run = copy stored.state.value
+  step = error.found(run.plan.steps.find_where(each => each.name == step_name))
+  run.refuse(step, engineer) catch refusal { fail error_for(refusal) }
+  event = Event { run_id, at: Clock.now(), kind: :gate_refused, step: step_name, engineer, reason }
+  save(edit tx, stored, run, [event])
+}
+
+// Returns the events to log.
 pub fn abort(edit tx: Tx, run_id: Int, engineer: Str, reason: Str) -> List<Event> {
   // An abort that's acknowledged has been saved and recorded, and it's the run's only stop.
   claim if succeeds { save returned _ }

@@ -18,6 +18,7 @@ pub table Kind           | level: logging.Level {
   action_failed          | :warn
   gave_up                | :error
   aborted                | :warn
+  gate_refused           | :warn
   compensation_began     | :info
   compensation_succeeded | :info
   compensation_failed    | :warn

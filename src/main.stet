@@ -33,7 +33,13 @@ claim never uses Db.write except [
   accounts.add_first_admin,
 ]
 
-claim never uses executor.save except [executor.approve, executor.abort, executor.carry_out]
+claim never uses executor.save except [
+  executor.approve,
+  executor.refuse,
+  executor.abort,
+  executor.carry_out,
+]
+
 claim never uses hosts.perform except [executor.carry_out]
 claim never uses hosts.apply except [hosts.perform]
 

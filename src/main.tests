@@ -855,6 +855,10 @@ fn abort(by: TestClient, run: Str, reason: Str = "Wrong host") -> Reply {
   by.post("{run}/abort", because(reason))
 }
 
+fn refuse(by: TestClient, run: Str, name: Str, reason: Str = "Peak traffic") -> Reply {
+  by.post("{run}/steps/{name}/refuse", because(reason))
+}
+
 fn is_conflict(reply: Reply, code: Str) -> Bool {
   reply.status() == 409 and reply.text_at("code") == code
 }
@@ -939,21 +943,81 @@ test "of an abort and a give-up, the first is the cause" {
   })
 }
 
+test "a gate is refused before the run reaches it, but not once it's approved" {
+  with_server(() => {
+    (ann, bo, since) = (on_call(`{"delay_ms":2000}`), engineer("bo"), checkpoint())
+    run = start_run(ann, safe_mode())
+    expect steps_reach(ann, run, "running waiting waiting")
+    own = refuse(ann, run, "flip")
+    expect own.status() == 403 and own.text_at("code") == "own_run"
+    expect is_conflict(refuse(bo, run, "drain"), "not_gated")
+    expect refuse(bo, run, "flip").status() == 204
+    expect ann.get(run).text_at("status") == "rolling_back"
+    expect step_statuses(ann, run) == "running refused canceled"
+
+    expect reaches(ann, run, "rolled_back")
+    expect step_statuses(ann, run) == "compensated refused canceled"
+    cause = expect_cause(ann, run, :gate_refused)
+    expect cause.engineer == "bo" and cause.step == "flip" and cause.reason == "Peak traffic"
+    expect since.was_logged(`gate_refused run=1 step="flip" engineer="bo" reason="Peak traffic"`)
+    review(events_of(ann, run), safe_mode(), two_hosts, "ann")
+
+    other = start_run(ann, safe_mode())
+    expect approve(bo, other, "flip").status() == 204
+    expect is_conflict(refuse(bo, other, "flip"), "already_approved")
+    expect reaches(ann, other, "succeeded")
+  })
+}
+
+test "a refusal that's turned down gets the error that an approval does, and records nothing" {
+  with_server(() => {
+    (ann, bo) = (on_call(`{"delay_ms":2000,"faults":[{"action":"check_health"}]}`), engineer("bo"))
+    run = start_run(ann, [doomed([]), gated(step("open", ["check"])), gated(step("shut"))])
+    expect approve(bo, run, "open").status() == 204
+    expect steps_reach(ann, run, "running waiting awaiting_approval")
+
+    // The check gives up either way.
+    first = each("stopped", "given_up")
+    if first == "stopped" { expect refuse(bo, run, "shut").status() == 204 }
+    expect reaches(ann, run, "rolled_back")
+    story = story_of(ann, run)
+    for (by, path, name, status, said) in [
+      (bo, "/runs/2", "shut", 404, "it wasn't found"),
+      (ann, run[..], "other", 404, "it wasn't found"),
+      (ann, run[..], "check", 403, "own_run"),
+      (bo, run[..], "check", 409, "not_gated"),
+      (bo, run[..], "open", 409, "already_approved"),
+      (bo, run[..], "shut", 409, first),
+    ] {
+      reply = refuse(by, path, name)
+      expect reply.status() == status
+      expect reply.text_at(if status == 404 { "error" } else { "code" }) == said
+      expect approve(by, path, name).body == reply.body
+    }
+
+    expect story_of(ann, run) == story
+  })
+}
+
 test "a reason has 1 to 500 characters, isn't blank, has no NUL, and is kept as it's written" {
   with_server(() => {
-    ann = on_call()
+    (ann, root) = (on_call(), signed_in("root"))
     run = start_run(ann, safe_mode())
     expect reaches(ann, run, "awaiting_approval")
     story = story_of(ann, run)
-    expect ann.post("{run}/abort", `{}`).status() == 400
+    (by, path, kind) = each(
+      (ann, "{run}/abort", history.Kind.aborted),
+      (root, "{run}/steps/flip/refuse", history.Kind.gate_refused),
+    )
+    expect by.post(path, `{}`).status() == 400
     bad: List<Text> = ["", "   ", "\t\n\u{a0}\u{3000}", "a".repeat(501), "a\0"]
-    for reason in bad { expect abort(ann, run, reason).status() == 400 }
+    for reason in bad { expect by.post(path, because(reason)).status() == 400 }
     expect reaches(ann, run, "awaiting_approval") and story_of(ann, run) == story
 
     good: List<Text> = ["x", "é".repeat(500), "🔥".repeat(500), " It's \"wrong\"\n\\ "]
     reason = good[each(0..4)]
-    expect abort(ann, run, reason).status() == 204
-    expect expect_cause(ann, run, :aborted).reason == reason
+    expect by.post(path, because(reason)).status() == 204
+    expect expect_cause(ann, run, kind).reason == reason
   })
 }
 
@@ -1345,6 +1409,7 @@ test "a stranger can neither see nor do anything" {
     expect save_runbook(anonymous(), [step("a")]).status() == 401
     expect post_run(anonymous(), 1).status() == 401
     expect approve(anonymous(), run, "a").status() == 401
+    expect refuse(anonymous(), run, "a").status() == 401
     expect abort(anonymous(), run).status() == 401
   })
 }
@@ -1364,6 +1429,8 @@ fn set_up_team(name: Str) -> Customer {
   steps = [gated(step("a")), gated(Step { ..step("b"), host: "db" })]
   run = start_run(starter, steps, json.encode(two_hosts))
   expect approve(second, run, "a").status() == 204
+  expect refuse(second, start_run(starter, steps, json.encode(two_hosts)), "b").status() == 204
+  expect abort(second, start_run(starter, steps, json.encode(two_hosts))).status() == 204
   Customer {
     people: [second, starter],
     staff: [root],
@@ -1371,6 +1438,7 @@ fn set_up_team(name: Str) -> Customer {
     refused: [(disabled, "/* except /login /healthz")],
     never_changes: [
       ([starter], "select id from run_event where kind = 'approved' and run_id = {run_id_of(run)}"),
+      ([starter], "select id from run_event where kind = 'gate_refused'"),
       ([second, starter], "select id, name, role from st_member"),
     ],
     never_sees: [([second, starter, root], "select stamp from st_member")],

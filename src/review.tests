@@ -15,7 +15,7 @@ const undoing = Kinds {
   failed: :compensation_failed,
 }
 
-const stops: [history.Kind] = [:aborted]
+const stops: [history.Kind] = [:aborted, :gate_refused]
 
 fn is_called_off(events: [Event]) -> Bool {
   events.any(event => event.kind == :gave_up or stops.has(event.kind))
@@ -71,9 +71,10 @@ fn expect_allowed(event: Event, step: Step, before: [Event], starter: Str) {
   is_undoing = is_called_off(before)
   is_approved = steps_with(before, :approved).has(step.name)
   match event.kind {
-    :approved => {
+    :approved | :gate_refused => {
       expect step.is_gated and not is_approved and not is_undoing
       expect event.engineer is some(approver) and approver != starter
+      expect (event.reason is not none) == (event.kind == :gate_refused)
     }
     :action_began => {
       expect step.needs.all(need => steps_with(before, :action_succeeded).has(need))

@@ -21,6 +21,7 @@ pub fn add_routes(edit router: http.Router<Text>) {
   // Each of a runbook's steps may have a role of its own, and this names a host for each.
   router.with(http.Options { max_body: 128 << 10 }, group => group.change("POST /runs", start))
   router.write("POST /runs/:id/steps/:step/approve", approve)
+  router.write("POST /runs/:id/steps/:step/refuse", refuse)
   router.write("POST /runs/:id/abort", abort)
   router.query("GET /runs/:id", show)
   router.read("GET /runs", list)
@@ -93,6 +94,21 @@ type Reason = Text
     "must be 1 to 500 characters, not all white space, with no NUL"
 
 data Why is Json { reason: Reason }
+
+fn refuse(caller: SignedIn<Text>, id: Int, step: Name, why: Why) {
+  claim before executor.refuse(_, run_id, step_name, engineer, reason) {
+    run_id == id and step_name == step and is_name_of(caller, engineer) and reason == why.reason
+  }
+
+  claim if succeeds { db.transaction returned _ and executor.refuse returned _ }
+
+  events = db.transaction(tx => {
+    engineer = accounts.name_of(edit tx, caller)
+    executor.refuse(edit tx, id, step, engineer, why.reason)
+  })
+
+  history.log(events)
+}
 
 fn abort(caller: SignedIn<Text>, id: Int, why: Why) {
   claim before executor.abort(_, run_id, engineer, reason) {
