@@ -1021,6 +1021,34 @@ test "a reason has 1 to 500 characters, isn't blank, has no NUL, and is kept as 
   })
 }
 
+// ## Gates that expire
+
+fn timed(take inner: Step, timeout_ms: plans.GateTimeoutMs) -> Step {
+  Step { ..inner, is_gated: true, gate_timeout_ms: timeout_ms }
+}
+
+fn safe_mode_within(timeout_ms: plans.GateTimeoutMs) -> List<Step> {
+  safe_mode().map(each => if each.is_gated { timed(each, timeout_ms) } else { each })
+}
+
+test "a timeout is from a millisecond to a week, and needs a gate" {
+  with_server(() => {
+    ann = engineer("ann")
+    steps = safe_mode_within(777)
+    usual = json.object().put("title", "Safe mode").put("steps", steps).finish()
+    for (timeout_ms, status) in [(0, 400), (1, 201), (604_800_000, 201), (604_800_001, 400)] {
+      expect ann.post("/runbooks", usual.replace("777", "{timeout_ms}")).status() == status
+    }
+
+    expect ann.get("/runbooks/2").int_at("steps.1.gate_timeout_ms") == 604_800_000
+
+    var stray = safe_mode()
+    stray[0].gate_timeout_ms = 1000
+    expect_refusal(save_runbook(ann, stray), "timeout_without_gate", `["drain"]`)
+    expect ann.get("/runbooks").int_at("items.size") == 2
+  })
+}
+
 // ## Crashes and races
 
 // A host counts restarts, so this shows an action or a compensation that took effect twice.

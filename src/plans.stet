@@ -15,8 +15,12 @@ pub data Step is Json {
   compensation: Action? = none,
   needs: List<Name> = [],
   is_gated: Bool = false,
+  gate_timeout_ms: GateTimeoutMs? = none,
   max_attempts: MaxAttempts = 3,
 }
+
+// Up to a week.
+pub type GateTimeoutMs = Int where 1 <= it <= 604_800_000
 
 pub type MaxAttempts = Int where 1 <= it <= 1_000
 
@@ -38,7 +42,11 @@ fn are_earlier(names: [Name], positions: [Size], earlier: [Step]) -> Bool {
 }
 
 // In a cycle, each step needs the next, and the last needs the first.
-pub type Invalid = repeated_name(Text) | unknown_step(Text) | cycle(List<Text>)
+pub type Invalid =
+  | repeated_name(Text)
+  | unknown_step(Text)
+  | cycle(List<Text>)
+  | timeout_without_gate(List<Text>)
 
 pub fn Plan.new(written: [Step]) -> Plan {
   claim terminates
@@ -48,21 +56,34 @@ pub fn Plan.new(written: [Step]) -> Plan {
   }
 
   claim if succeeds { has_unique_names(written) and has_unique_names(result.steps) }
+  claim if succeeds {
+    every step in written { not has_stray_timeout(step) }
+  }
 
   // A runbook is only refused for a fault that it has, and the error names the steps at fault.
   claim if fails :repeated_name(name) { is_repeated(name, written) }
   claim if fails :unknown_step(name) { is_unknown(name, written) }
   claim if fails :cycle(names) { is_cycle(names, written) and has_no_repeats(names) }
+  claim if fails :timeout_without_gate(names) { are_stray_timeouts(names, written) }
 
   needs = find_prerequisites(written)
   order = ordering.sort(needs) catch cycle {
     fail Invalid.cycle(name_cycle(cycle.nodes, needs, written))
   }
 
+  ungated = ungated_with_timeouts(written)
+  if not ungated.is_empty() { fail Invalid.timeout_without_gate(ungated) }
+
   Plan {
     steps: order.nodes.map(node => written[node]),
     prerequisites: order.nodes.map(node => needs[node].map(need => order.places[need])),
   }
+}
+
+fn ungated_with_timeouts(steps: [Step]) -> List<Text> {
+  steps
+    .filter(step => step.gate_timeout_ms is not none and not step.is_gated)
+    .map(step => step.name)
 }
 
 fn name_cycle(nodes: [Size], needs: [List<Size>], steps: [Step]) -> List<Text> {
@@ -82,7 +103,7 @@ fn name_cycle(nodes: [Size], needs: [List<Size>], steps: [Step]) -> List<Text> {
 fn find_prerequisites(steps: [Step]) -> List<List<Size>> {
   claim if fails :repeated_name(name) { is_repeated(name, steps) }
   claim if fails :unknown_step(name) { is_unknown(name, steps) }
-  claim never fails :cycle(_)
+  claim never fails :cycle(_) | :timeout_without_gate(_)
   claim if succeeds { has_unique_names(steps) and are_prerequisites(result, steps) }
 
   var positions = Map<Text, Size>()
@@ -125,6 +146,23 @@ pub spec fn is_repeated(name: Str, steps: [Step]) -> Bool {
 
 pub spec fn is_unknown(name: Str, steps: [Step]) -> Bool {
   (any step in steps { has_need(step, name) }) and every step in steps { step.name != name }
+}
+
+pub spec fn has_stray_timeout(step: Step) -> Bool {
+  step.gate_timeout_ms is not none and not step.is_gated
+}
+
+// Whether some steps have a timeout but no gate, and these are their names.
+pub spec fn are_stray_timeouts(names: [Text], steps: [Step]) -> Bool {
+  names.size > 0
+    and (every name in names {
+      any step in steps { step.name == name and has_stray_timeout(step) }
+    })
+    and every step in steps {
+      if has_stray_timeout(step) {
+        any name in names { step.name == name }
+      }
+    }
 }
 
 pub spec fn has_need(step: Step, name: Str) -> Bool {

@@ -17,6 +17,14 @@ test "a cycle is named without the steps that lead to it or from it" {
   expect Plan(steps) fails :cycle(["a", "b"])
 }
 
+test "every step with a timeout but no gate is named, unless there's a cycle to name" {
+  (a, b) =
+    (Step { ..step("a"), gate_timeout_ms: 1 }, Step { ..step("b", ["a"]), gate_timeout_ms: 1 })
+  gated = Step { ..step("c"), is_gated: true, gate_timeout_ms: 1 }
+  expect Plan([b, gated, a]) fails :timeout_without_gate(["b", "a"])
+  expect Plan([a, step("d", ["d"])]) fails :cycle(["d"])
+}
+
 // Strikes out the steps whose prerequisites have all been struck out, and sees if any are left.
 fn has_cycle(steps: [Step]) -> Bool {
   var done = List<Name>()

@@ -42,6 +42,8 @@ fn refusal(invalid: plans.Invalid) -> error.Error {
     :repeated_name(name) => errors.naming("repeated_name", "two steps have one name", [name])
     :unknown_step(name) => errors.naming("unknown_step", "a prerequisite isn't a step", [name])
     :cycle(names) => errors.naming("cycle", "these steps' prerequisites form a cycle", names)
+    :timeout_without_gate(names) =>
+      errors.naming("timeout_without_gate", "these steps have a timeout but no gate", names)
   }
 }
 
