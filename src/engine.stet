@@ -29,16 +29,18 @@ fn Progress.effort(self, phase: Phase) -> Effort {
 }
 
 // What called a run off, with the step whose gate did.
-pub type Stop = aborted | refused(Size)
+pub type Stop = aborted | refused(Size) | expired(Size)
 
 // Steps are known by their positions in the plan. `completed` lists them in the order that they
-// completed. A run only has a `stop` if that came before any give-up.
+// completed. A run only has a `stop` if that came before any give-up. `deadlines` has the time
+// limit of each gate whose timeout has begun to count.
 pub type Run {
   pub readonly plan: Plan,
   pub readonly starter: Text,
   pub readonly progress: List<Progress>,
   completed: List<Size> = [],
   pub readonly stop: Stop? = none,
+  deadlines: Map<Size, Moment> = Map(),
 }
   claim @progress.size == @plan.steps.size
   claim every step in @completed {
@@ -64,8 +66,15 @@ pub type Run {
   }
 
   // A gate that stopped the run is never open.
-  claim if @stop is some(:refused(step)) {
+  claim if @stop is some(:refused(step) | :expired(step)) {
     step < @progress.size and @plan.steps[step].is_gated and @progress[step].approver is none
+  }
+
+  // A timeout counts from when its step's prerequisites have all completed, and not before.
+  claim every step, written in @plan.steps {
+    @deadlines.has(step)
+      == (written.gate_timeout_ms is not none
+        and every need in @plan.prerequisites[step] { @progress[need].action.stage is :succeeded })
   }
 
   // Whoever started the run approves none of its gates.
@@ -131,8 +140,11 @@ pub type Run {
     every step, was in old @progress { @progress[step].approver == was.approver }
   }
 
-  // Nothing else stops a run.
-  claim every method except [abort, refuse] { @stop == old @stop }
+  // Nothing else stops a run, and a deadline is never moved.
+  claim every method except [abort, refuse, expire] { @stop == old @stop }
+  claim every method {
+    every step, deadline in old @deadlines { @deadlines.get(step) == deadline }
+  }
 
   // A task that's been done stays done, so a job that's repeated never finds its task due again.
   claim every method {
@@ -148,11 +160,51 @@ pub spec fn Run.is_called_off(self) -> Bool {
   @stop is not none or any progress in @progress { progress.action.stage is :gave_up }
 }
 
-pub fn Run.new(take plan: Plan, starter: Str) -> Run {
+// Whether this step has a gate that wasn't approved by its deadline.
+pub spec fn Run.is_late(self, step: Size, now: Moment) -> Bool {
+  step < @progress.size
+    and @plan.steps[step].is_gated
+    and @progress[step].approver is none
+    and @deadlines.get(step) is some(deadline)
+    and deadline <= now
+}
+
+pub spec fn Run.has_late_gate(self, now: Moment) -> Bool {
+  any step in 0..@progress.size { @is_late(step, now) }
+}
+
+// Whether this step's deadline is its timeout after `start`.
+spec fn Run.counts_from(self, step: Size, start: Moment) -> Bool {
+  @plan.steps.get(step)?.gate_timeout_ms is some(ms)
+    and @deadlines.get(step) == start + Duration.from_ms(ms)
+}
+
+pub fn Run.new(take plan: Plan, starter: Str, now: Moment) -> Run {
   claim result.plan == plan and result.starter == starter and result.stop is none
   claim every progress in result.progress { progress == Progress {} }
+  claim every step in 0..result.progress.size {
+    if result.deadlines.has(step) { result.counts_from(step, now) }
+  }
 
-  Run { progress: List.filled(plan.steps.size, Progress {}), plan, starter }
+  progress = List.filled(plan.steps.size, Progress {})
+  var deadlines = Map<Size, Moment>()
+  add_deadlines(edit deadlines, plan, progress, now)
+  Run { plan, starter, progress, deadlines }
+}
+
+// Starts the timeouts of the steps that have just been reached.
+fn add_deadlines(edit deadlines: Map<Size, Moment>, plan: Plan, progress: [Progress], now: Moment) {
+  for step, written in plan.steps {
+    if written.gate_timeout_ms is some(ms)
+        and not deadlines.has(step)
+        and have_completed(plan.prerequisites[step], progress) {
+      deadlines[step] = now + Duration.from_ms(ms)
+    }
+  }
+}
+
+fn have_completed(steps: [Size], progress: [Progress]) -> Bool {
+  every i in 0..steps.size { progress[steps[i]].action.stage is :succeeded }
 }
 
 // ## What's due
@@ -160,8 +212,11 @@ pub fn Run.new(take plan: Plan, starter: Str) -> Run {
 // The attempts at an action or a compensation are numbered from 1.
 pub data Attempt { step: Size, phase: Phase, number: Int }
 
-// A task is due until it's been done, and then never again, so a repeat of one can be told.
-pub type Task = begin(Attempt) | end(Attempt)
+pub data Deadline { step: Size, at: Moment }
+
+// A task is due until it's been done, and then never again, so a repeat of one can be told. An
+// expiry is due for as long as its gate waits, though it can't be done before its time.
+pub type Task = begin(Attempt) | end(Attempt) | expire(Deadline)
 
 pub fn Run.due_tasks(self) -> List<Task> {
   claim every task: Task { result.has(task) == @is_due(task) }
@@ -170,6 +225,7 @@ pub fn Run.due_tasks(self) -> List<Task> {
   for step in 0..@progress.size {
     if @next_task(step, :action) is some(task) { tasks.push(task) }
     if @next_task(step, :compensation) is some(task) { tasks.push(task) }
+    if @expires_at(step) is some(at) { tasks.push(:expire(Deadline { step, at })) }
   }
 
   tasks
@@ -179,6 +235,8 @@ pub fn Run.is_due(self, task: Task) -> Bool {
   match task {
     :begin(attempt) | :end(attempt) =>
       attempt.step < @progress.size and @next_task(attempt.step, attempt.phase) == task
+    :expire(deadline) =>
+      deadline.step < @progress.size and @expires_at(deadline.step) == deadline.at
   }
 }
 
@@ -191,6 +249,7 @@ pub spec fn Run.has_done(self, task: Task) -> Bool {
       attempt.number < effort.attempts
         or (attempt.number == effort.attempts and effort.stage is not :under_way)
     }
+    :expire(deadline) => @stop == :expired(deadline.step)
   }
 }
 
@@ -230,9 +289,20 @@ fn Run.lacks_approval(self, step: Size) -> Bool {
   @plan.steps[step].is_gated and @progress[step].approver is none
 }
 
-fn Run.is_reached(self, step: Size) -> Bool {
-  needs = @plan.prerequisites[step]
-  every i in 0..needs.size { @progress[needs[i]].action.stage is :succeeded }
+fn Run.is_reached(self, step: Size) -> Bool { have_completed(@plan.prerequisites[step], @progress) }
+
+// The deadline of a gate that's waiting for its answer, if it has a timeout.
+pub fn Run.expires_at(self, step: Size) -> Moment? {
+  deadline = try @deadlines.get(step)
+  if @lacks_approval(step) and not @is_undoing() { deadline } else { none }
+}
+
+fn Run.overdue_gate(self, now: Moment) -> Size? {
+  for step in 0..@progress.size {
+    if @expires_at(step) is some(deadline) and deadline <= now { return step }
+  }
+
+  none
 }
 
 fn Run.has_given_up(self) -> Bool { @progress.any(progress => progress.action.stage is :gave_up) }
@@ -264,9 +334,9 @@ pub table wait_before(number: Int) -> Duration {
 pub type Refusal = own_run | not_gated | already_approved | stopped | given_up | succeeded
 
 // A gate may be approved before the run reaches it.
-pub fn Run.approve(edit self, step: Size, approver: Str) {
+pub fn Run.approve(edit self, step: Size, approver: Str, now: Moment) {
   require step < @progress.size
-  claim succeeds == (old self).may_answer(step, approver)
+  claim succeeds == (old self).may_answer(step, approver, now)
   claim if succeeds {
     @progress[step] == Progress { ..(old @progress)[step], approver }
       and @completed == old @completed
@@ -278,45 +348,48 @@ pub fn Run.approve(edit self, step: Size, approver: Str) {
     if other != step { @progress[other] == was }
   }
 
-  @check_answer(step, approver)
+  @check_answer(step, approver, now)
   @progress[step].approver = approver
 }
 
-pub fn Run.refuse(edit self, step: Size, engineer: Str) {
+pub fn Run.refuse(edit self, step: Size, engineer: Str, now: Moment) {
   require step < @progress.size
-  claim succeeds == (old self).may_answer(step, engineer)
+  claim succeeds == (old self).may_answer(step, engineer, now)
   claim if succeeds {
     @stop == :refused(step) and @progress == old @progress and @completed == old @completed
   } else {
     identical(self, old self)
   }
 
-  @check_answer(step, engineer)
+  @check_answer(step, engineer, now)
   @stop = :refused(step)
 }
 
 // Whether this engineer may approve this step's gate, or refuse it.
-spec fn Run.may_answer(self, step: Size, engineer: Str) -> Bool {
+spec fn Run.may_answer(self, step: Size, engineer: Str, now: Moment) -> Bool {
   step < @progress.size
     and engineer != @starter
     and @plan.steps[step].is_gated
     and @progress[step].approver is none
     and not @is_called_off()
+    and not @has_late_gate(now)
 }
 
-fn Run.check_answer(self, step: Size, engineer: Str) {
+fn Run.check_answer(self, step: Size, engineer: Str, now: Moment) {
   if engineer == @starter { fail Refusal.own_run }
   if not @plan.steps[step].is_gated { fail Refusal.not_gated }
   if @progress[step].approver is not none { fail Refusal.already_approved }
-  @check_going_on()
+  @check_going_on(now)
 }
 
-pub fn Run.abort(edit self) {
+pub fn Run.abort(edit self, now: Moment) {
   spec has_succeeded = every progress in old @progress { progress.action.stage is :succeeded }
   claim if (old @stop) is not none {
     fails :stopped
   } else if (old self).is_called_off() {
     fails :given_up
+  } else if (old self).has_late_gate(now) {
+    fails :stopped
   } else if has_succeeded {
     fails :succeeded
   } else {
@@ -329,15 +402,34 @@ pub fn Run.abort(edit self) {
     identical(self, old self)
   }
 
-  @check_going_on()
+  @check_going_on(now)
   if @status() is :succeeded { fail Refusal.succeeded }
   @stop = :aborted
 }
 
-// Fails with whichever came first, if the run has been stopped or a step has given up.
-fn Run.check_going_on(self) {
+// Fails with whichever came first, if the run has been stopped or a step has given up. A gate
+// that's overdue is as good as expired, since no other change can come before its expiry.
+fn Run.check_going_on(self, now: Moment) {
   if @stop is not none { fail Refusal.stopped }
   if @has_given_up() { fail Refusal.given_up }
+  if @overdue_gate(now) is not none { fail Refusal.stopped }
+}
+
+// Stops the run if a gate's time is up, and returns that gate's step.
+pub fn Run.expire(edit self, now: Moment) -> Size? {
+  claim (result is not none) == ((old self).has_late_gate(now) and not (old self).is_called_off())
+  claim if result is some(step) {
+    (old self).is_late(step, now)
+      and @stop == :expired(step)
+      and @progress == old @progress
+      and @completed == old @completed
+  } else {
+    identical(self, old self)
+  }
+
+  step = try @overdue_gate(now)
+  @stop = :expired(step)
+  step
 }
 
 // Whether every step is as it was, but for the action or the compensation that `attempt` is at.
@@ -366,7 +458,7 @@ pub fn Run.begin(edit self, attempt: Attempt) {
 }
 
 // Returns the stage that this leaves the action or the compensation in.
-pub fn Run.end(edit self, attempt: Attempt, outcome: Outcome) -> Stage {
+pub fn Run.end(edit self, attempt: Attempt, outcome: Outcome, now: Moment) -> Stage {
   require @is_due(:end(attempt))
   spec is_last =
     attempt.phase is :action and attempt.number >= (old @plan).steps[attempt.step].max_attempts
@@ -383,6 +475,11 @@ pub fn Run.end(edit self, attempt: Attempt, outcome: Outcome) -> Stage {
       old @completed
     }
 
+  // A timeout that begins to count does so from now.
+  claim every step in 0..@progress.size {
+    if @deadlines.has(step) and not (old @deadlines).has(step) { @counts_from(step, now) }
+  }
+
   stage: Stage = match outcome {
     :succeeded => :succeeded
     :failed if attempt.phase is :compensation => :idle
@@ -393,7 +490,10 @@ pub fn Run.end(edit self, attempt: Attempt, outcome: Outcome) -> Stage {
   match attempt.phase {
     :action => {
       @progress[attempt.step].action.stage = stage
-      if stage is :succeeded { @completed.push(attempt.step) }
+      if stage is :succeeded {
+        @completed.push(attempt.step)
+        add_deadlines(edit @deadlines, @plan, @progress, now)
+      }
     }
     :compensation => @progress[attempt.step].compensation.stage = stage
   }
@@ -427,6 +527,7 @@ pub type StepStatus =
   | completed
   | gave_up
   | refused
+  | expired
   | canceled
   | compensating
   | compensated
@@ -435,6 +536,7 @@ pub fn Run.step_status(self, step: Size) -> StepStatus {
   Progress { action, compensation, .. } = @progress[step]
   match action.stage {
     :idle if @stop == :refused(step) => :refused
+    :idle if @stop == :expired(step) => :expired
     :idle if @is_undoing() => :canceled
     :idle if action.has_started() => :retrying
     :idle if @is_at_gate(step) => :awaiting_approval
@@ -506,6 +608,17 @@ pub proof fn open_gates_are_shown(run: Run, step: Size) {
       })
       and not run.is_called_off() {
     run.status() is :awaiting_approval and run.step_status(step) is :awaiting_approval
+  }
+}
+
+// A gate that waits with a timeout shows its deadline and is due to expire, and no other does.
+pub proof fn waiting_gates_expire(run: Run, step: Size) {
+  require step < run.progress.size
+  claim (run.expires_at(step) is not none)
+    == (run.step_status(step) is :awaiting_approval
+      and run.plan.steps[step].gate_timeout_ms is not none)
+  claim if run.expires_at(step) is some(at) {
+    run.deadlines.get(step) == at and run.is_due(:expire(Deadline { step, at }))
   }
 }
 

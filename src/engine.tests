@@ -2,13 +2,17 @@ import random
 import ./names { Name }
 import ./plans { Step }
 
+const noon = Moment.epoch() + 12h
+
 fn step(name: Name, needs: List<Name> = []) -> Step {
   Step { name, host: "web", action: :drain, compensation: :undrain, needs, max_attempts: 2 }
 }
 
 fn gated(take inner: Step) -> Step { Step { ..inner, is_gated: true } }
 
-fn start(steps: [Step]) -> Run { Run(Plan(steps), "ann") }
+fn timed(take inner: Step) -> Step { Step { ..gated(inner), gate_timeout_ms: 5_000 } }
+
+fn start(steps: [Step]) -> Run { Run(Plan(steps), "ann", noon) }
 
 fn attempt(at: Size, number: Int = 1) -> Attempt { Attempt { step: at, phase: :action, number } }
 
@@ -16,7 +20,7 @@ fn undo(at: Size, number: Int = 1) -> Attempt { Attempt { step: at, phase: :comp
 
 fn Run.make(edit self, made: Attempt, outcome: Outcome = :succeeded) {
   @begin(made)
-  _ = @end(made, outcome)
+  _ = @end(made, outcome, noon)
 }
 
 test "steps that don't need each other run side by side, and one that needs both waits" {
@@ -25,7 +29,7 @@ test "steps that don't need each other run side by side, and one that needs both
   run.begin(attempt(0))
   run.make(attempt(1))
   expect run.due_tasks() == [:end(attempt(0))]
-  _ = run.end(attempt(0), :succeeded)
+  _ = run.end(attempt(0), :succeeded, noon)
   expect run.status() == :running
   run.make(attempt(2))
   expect run.status() == :succeeded and run.due_tasks().is_empty()
@@ -55,31 +59,31 @@ test "after a give-up, an attempt that's under way ends, but nothing else begins
   run.begin(attempt(1))
   for number in 1..=2 { run.make(attempt(0, number), :failed) }
   expect run.status() == :rolling_back and run.due_tasks() == [:end(attempt(1))]
-  _ = run.end(attempt(1), :failed)
+  _ = run.end(attempt(1), :failed, noon)
   expect run.status() == :rolled_back and run.due_tasks().is_empty()
 }
 
 test "a gate holds its step until someone else approves it" {
   var run = start([gated(step("a"))])
-  expect run.approve(0, "ann") fails :own_run
+  expect run.approve(0, "ann", noon) fails :own_run
   expect run.status() == :awaiting_approval and run.due_tasks().is_empty()
-  run.approve(0, "bo")
+  run.approve(0, "bo", noon)
   expect run.due_tasks() == [:begin(attempt(0))]
-  expect run.approve(0, "cy") fails :already_approved
+  expect run.approve(0, "cy", noon) fails :already_approved
 }
 
 test "a step that's approved early still waits for its prerequisites" {
   var run = start([step("a"), gated(step("b", ["a"]))])
   expect run.status() == :running
-  expect run.approve(0, "bo") fails :not_gated
-  run.approve(1, "bo")
+  expect run.approve(0, "bo", noon) fails :not_gated
+  run.approve(1, "bo", noon)
   expect run.due_tasks() == [:begin(attempt(0))]
 }
 
 test "no gate is approved after a give-up" {
   var run = start([step("a"), gated(step("b"))])
   for number in 1..=2 { run.make(attempt(0, number), :failed) }
-  expect run.approve(1, "bo") fails :given_up
+  expect run.approve(1, "bo", noon) fails :given_up
   expect run.status() == :rolled_back
 }
 
@@ -102,7 +106,7 @@ test "a step that completes after the give-up is waited for, and undone first" {
   run.make(attempt(1))
   for number in 1..=2 { run.make(attempt(2, number), :failed) }
   expect run.due_tasks() == [:end(attempt(0))]
-  _ = run.end(attempt(0), :succeeded)
+  _ = run.end(attempt(0), :succeeded, noon)
   expect run.due_tasks() == [:begin(undo(0))]
 }
 
@@ -119,13 +123,13 @@ test "after an abort, nothing begins or is tried again, and what completes is un
   run.begin(attempt(0))
   run.make(attempt(1))
   run.make(attempt(2), :failed)
-  run.abort()
+  run.abort(noon)
   expect run.status() == :rolling_back and run.due_tasks() == [:end(attempt(0))]
-  expect run.abort() fails :stopped
-  expect run.approve(4, "bo") fails :stopped
+  expect run.abort(noon) fails :stopped
+  expect run.approve(4, "bo", noon) fails :stopped
   for at in 2..5 { expect run.step_status(at) == :canceled }
 
-  _ = run.end(attempt(0), :succeeded)
+  _ = run.end(attempt(0), :succeeded, noon)
   for at in [0, 1] {
     expect run.due_tasks() == [:begin(undo(at))]
     run.make(undo(at))
@@ -136,11 +140,49 @@ test "after an abort, nothing begins or is tried again, and what completes is un
 
 test "a gate that's refused never opens, and no other does" {
   var run = start([step("a"), gated(step("b", ["a"])), gated(step("c"))])
-  run.refuse(1, "bo")
-  expect run.approve(each(1, 2), "cy") fails :stopped
-  expect run.refuse(each(1, 2), "cy") fails :stopped
+  run.refuse(1, "bo", noon)
+  expect run.approve(each(1, 2), "cy", noon) fails :stopped
+  expect run.refuse(each(1, 2), "cy", noon) fails :stopped
   expect [0, 1, 2].map(at => run.step_status(at)) == [:canceled, :refused, :canceled]
   expect run.status() == :rolled_back and run.due_tasks().is_empty()
+}
+
+test "a timeout counts from the last prerequisite, or from the start if there's none" {
+  var run = start([step("a"), step("b"), timed(step("c", ["a", "b"])), timed(step("d"))])
+  for at in 0..2 {
+    expect run.expires_at(2) is none
+    run.begin(attempt(at))
+    _ = run.end(attempt(at), :succeeded, noon + 1s * (at + 1))
+  }
+
+  expect run.due_tasks()
+    == [:expire(Deadline { step: 2, at: noon + 7s }), :expire(Deadline { step: 3, at: noon + 5s })]
+}
+
+test "a gate can be answered until its deadline, and expires from then on" {
+  var run = start([timed(step("a")), gated(step("b"))])
+  deadline = noon + 5s
+  expect run.approve(each(0, 1), "bo", deadline) fails :stopped
+  expect run.refuse(each(0, 1), "bo", deadline) fails :stopped
+  expect run.abort(deadline) fails :stopped
+  expect run.approve(0, "ann", deadline) fails :own_run
+  expect run.expire(deadline - 1us) is none
+
+  if each(true, false) {
+    run.approve(0, "bo", deadline - 1us)
+    expect run.expires_at(0) is none and run.expire(deadline) is none
+  } else {
+    expect run.expire(deadline) == 0 and run.expire(deadline) is none
+    expect run.step_status(0) == :expired and run.step_status(1) == :canceled
+    expect run.approve(0, "bo", noon) fails :stopped
+  }
+}
+
+test "a gate never expires once its run is being undone" {
+  var run = start([step("bad"), timed(step("a"))])
+  for number in 1..=2 { run.make(attempt(0, number), :failed) }
+  expect run.expire(noon + 1h) is none and run.due_tasks().is_empty()
+  expect run.approve(1, "bo", noon + 1h) fails :given_up
 }
 
 // ## Any runbook, in any order
@@ -189,8 +231,9 @@ fn Run.play(edit self, task: Task, outcome: Outcome) {
     }
     :end(made) => {
       Watcher.ended(@plan.steps[made.step].name, made.phase, outcome)
-      if @end(made, outcome) is :gave_up { Watcher.gave_up() }
+      if @end(made, outcome, noon) is :gave_up { Watcher.gave_up() }
     }
+    :expire(_) => panic("no gate has a timeout")
   }
 }
 
@@ -202,7 +245,7 @@ fn play_out(steps: [Step], seed: u64) -> Run {
     expect not done.any(task => run.is_due(task))
     if tasks.is_empty() or rng.below(4) == 0 {
       at = rng.below(steps.size)
-      run.approve(at, "bo") catch _ { continue }
+      run.approve(at, "bo", noon) catch _ { continue }
       Watcher.approved(run.plan.steps[at].name)
     } else {
       task = tasks[rng.below(tasks.size)]

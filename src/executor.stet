@@ -33,7 +33,10 @@ pub fn RunRow.host_of(self, step: Size) -> Text {
 
 // Returns the new run's id.
 pub fn start(edit tx: Tx, runbook_id: Int, take plan: Plan, cast: Cast, starter: Str) -> Int {
-  claim before Run.new(planned, by) { planned == old plan and by == starter }
+  claim before Run.new(planned, by, at) {
+    planned == old plan and by == starter and Clock.now returned at
+  }
+
   claim if succeeds {
     any history.record(_, events) returned _ {
       events is [event]
@@ -48,14 +51,15 @@ pub fn start(edit tx: Tx, runbook_id: Int, take plan: Plan, cast: Cast, starter:
     }
   }
 
-  run = Run(plan, starter)
+  now = Clock.now()
+  run = Run(plan, starter, now)
   started = row.required(tx.execute_one<RunRow>("""
     insert into {Runs.rows()} (runbook_id, started_by, hosts, state, status)
     values ({runbook_id}, {starter}, {AsText(cast)}, {AsText(run)}, {run.status()})
     returning *
     """))
   for task in run.due_tasks() { schedule(edit tx, started, task) }
-  event = Event { run_id: started.id, at: Clock.now(), kind: :run_started, engineer: starter }
+  event = Event { run_id: started.id, at: now, kind: :run_started, engineer: starter }
   history.record(edit tx, [event])
   started.id
 }
@@ -74,18 +78,22 @@ pub fn approve(edit tx: Tx, run_id: Int, step_name: Str, approver: Str) -> List<
     }
   }
 
-  claim before save(_, _, _, events) {
+  claim before save(_, stored, _, events) {
     events is [event]
       and event
         == Event { run_id, at: event.at, kind: :approved, step: step_name, engineer: approver }
-      and last Clock.now returned event.at
+      and is_in_time(stored, event.at)
   }
+
+  // Time that's spent waiting for the lock counts against a deadline.
+  claim before Clock.now { Tx.find_for_update<RunRow> returned _ }
 
   stored = error.found(tx.find_for_update<RunRow>(Runs.rows(), run_id))
   var run = copy stored.state.value
   step = error.found(run.plan.steps.find_where(each => each.name == step_name))
-  run.approve(step, approver) catch refusal { fail error_for(refusal) }
-  event = Event { run_id, at: Clock.now(), kind: :approved, step: step_name, engineer: approver }
+  now = Clock.now()
+  run.approve(step, approver, now) catch refusal { fail error_for(refusal) }
+  event = Event { run_id, at: now, kind: :approved, step: step_name, engineer: approver }
   save(edit tx, stored, run, [event])
 }
 
@@ -101,18 +109,19 @@ pub fn refuse(edit tx: Tx, run_id: Int, step_name: Str, engineer: Str, reason: S
     }
   }
 
-  claim before save(_, _, _, events) {
+  claim before save(_, stored, _, events) {
     events is [event]
       and event
         == Event { run_id, at: event.at, kind: :gate_refused, step: step_name, engineer, reason }
-      and last Clock.now returned event.at
+      and is_in_time(stored, event.at)
   }
 
   stored = error.found(tx.find_for_update<RunRow>(Runs.rows(), run_id))
   var run = copy stored.state.value
   step = error.found(run.plan.steps.find_where(each => each.name == step_name))
-  run.refuse(step, engineer) catch refusal { fail error_for(refusal) }
-  event = Event { run_id, at: Clock.now(), kind: :gate_refused, step: step_name, engineer, reason }
+  now = Clock.now()
+  run.refuse(step, engineer, now) catch refusal { fail error_for(refusal) }
+  event = Event { run_id, at: now, kind: :gate_refused, step: step_name, engineer, reason }
   save(edit tx, stored, run, [event])
 }
 
@@ -124,13 +133,14 @@ pub fn abort(edit tx: Tx, run_id: Int, engineer: Str, reason: Str) -> List<Event
     stops(stored.state.value, run, :aborted)
       and events is [event]
       and event == Event { run_id, at: event.at, kind: :aborted, engineer, reason }
-      and last Clock.now returned event.at
+      and is_in_time(stored, event.at)
   }
 
   stored = error.found(tx.find_for_update<RunRow>(Runs.rows(), run_id))
   var run = copy stored.state.value
-  run.abort() catch refusal { fail error_for(refusal) }
-  save(edit tx, stored, run, [Event { run_id, at: Clock.now(), kind: :aborted, engineer, reason }])
+  now = Clock.now()
+  run.abort(now) catch refusal { fail error_for(refusal) }
+  save(edit tx, stored, run, [Event { run_id, at: now, kind: :aborted, engineer, reason }])
 }
 
 fn error_for(refusal: engine.Refusal) -> error.Error {
@@ -220,19 +230,23 @@ spec fn has_added_job(run_id: Int, task: Task) -> Bool {
 fn schedule(edit tx: Tx, stored: RunRow, task: Task) {
   claim if succeeds { has_added_job(stored.id, task) }
 
-  wait = match task {
-    :begin(attempt) => engine.wait_before(attempt.number)
-    :end(attempt) => hosts.delay(edit tx, stored.host_of(attempt.step))
+  at = match task {
+    :begin(attempt) => time_after(engine.wait_before(attempt.number))
+    :end(attempt) => time_after(hosts.delay(edit tx, stored.host_of(attempt.step)))
+    :expire(deadline) => some(deadline.at)
   }
 
-  add_job(edit tx, Work { run_id: stored.id, task }, wait)
+  add_job(edit tx, Work { run_id: stored.id, task }, at)
+}
+
+fn time_after(wait: Duration) -> Moment? {
+  if wait > 0s { Clock.now() + wait } else { none }
 }
 
 // A claim can't read the value that a queue is given, so claims name this function instead.
-fn add_job(edit tx: Tx, work: Work, wait: Duration) {
+fn add_job(edit tx: Tx, work: Work, at: Moment?) {
   claim if succeeds { Queue.add returned _ }
 
-  at = if wait > 0s { some(Clock.now() + wait) } else { none }
   Tasks {}.add(edit tx, "{work.run_id}", work, at)
 }
 
@@ -257,15 +271,25 @@ fn do_work(work: Work) {
   history.log(db.transaction(tx => carry_out(edit tx, work)))
 }
 
+// Whichever of a run's jobs comes first after a deadline expires the gate. So no step gets ahead of
+// an expiry after an outage, and an expiry doesn't wait behind the run's other jobs.
 fn carry_out(edit tx: Tx, work: Work) -> List<Event> {
-  // A job that returns is removed, so its task has to have been done, or not be due.
+  // A job that returns is removed, so its task has to have been done, or not be due, unless it's
+  // been given a new job.
   claim if succeeds {
     any Tx.find_for_update<RunRow>(_, _, _) returned some(locked) {
-      if locked.state.value.is_due(work.task) {
-        any save(_, _, run, _) returned _ { run.has_done(work.task) }
-      } else {
-        save never called and hosts.perform never called
+      not locked.state.value.is_due(work.task) or any save(_, _, run, _) returned _ {
+        not run.is_due(work.task) or has_added_job(work.run_id, work.task)
       }
+    }
+  }
+
+  // It's only left undone for an expiry, which is all that a job whose task isn't due may save.
+  claim before save(_, stored, run, _) {
+    if run.stop == stored.state.value.stop {
+      stored.state.value.is_due(work.task) and run.has_done(work.task)
+    } else {
+      hosts.perform never called
     }
   }
 
@@ -280,47 +304,72 @@ fn carry_out(edit tx: Tx, work: Work) -> List<Event> {
 
   // What's saved and recorded is what happened.
   claim before save(_, stored, run, events) {
-    match work.task {
-      :begin(attempt) =>
-        run.stage_of(attempt) == :under_way and tells(events, stored, attempt, :under_way)
-      :end(attempt) => last hosts.perform returned outcome
-        and run.stage_of(attempt) is some(stage)
-        and stage is not :under_way
-        and (stage is :succeeded) == (outcome is :succeeded)
-        and tells(events, stored, attempt, stage)
+    if run.stop != stored.state.value.stop {
+      tells_of_expiry(events, stored, run)
+    } else {
+      match work.task {
+        :begin(attempt) =>
+          run.stage_of(attempt) == :under_way and tells(events, stored, attempt, :under_way)
+        :end(attempt) => last hosts.perform returned outcome
+          and run.stage_of(attempt) is some(stage)
+          and stage is not :under_way
+          and (stage is :succeeded) == (outcome is :succeeded)
+          and tells(events, stored, attempt, stage)
+        :expire(_) => false
+      }
     }
   }
 
   claim before save(_, stored, run, _) {
     not save called
-      and work.task is :begin(attempt) | :end(attempt)
-      and engine.differs_only_at(stored.state.value.progress, run.progress, attempt)
+      and if run.stop == stored.state.value.stop {
+        work.task is :begin(attempt) | :end(attempt)
+          and engine.differs_only_at(stored.state.value.progress, run.progress, attempt)
+      }
   }
 
   claim before save(_, _, _, events) {
-    every event in events { Clock.now returned event.at }
+    every event in events { last Clock.now returned event.at }
   }
+
+  // No step starts once a gate is overdue, and a timeout counts from the time that's recorded.
+  claim before Run.begin(run, attempt) {
+    if attempt.phase is :action { last Clock.now returned now and not run.has_late_gate(now) }
+  }
+
+  claim before Run.end(_, _, _, at) { last Clock.now returned at }
 
   stored = tx.find_for_update<RunRow>(Runs.rows(), work.run_id) else panic("a run is never removed")
   var run = copy stored.state.value
+  now = Clock.now()
+  if run.expire(now) is some(step) {
+    // An attempt that's under way still has to end.
+    if run.is_due(work.task) { add_job(edit tx, work, none) }
+    name = run.plan.steps[step].name
+    event = Event { run_id: stored.id, at: now, kind: :gate_expired, step: name }
+    return save(edit tx, stored, run, [event])
+  }
 
-  // The job is being repeated after a crash, or the run has been called off since it was added.
+  // The job is being repeated after a crash, or an approval, a stop or a give-up has overtaken it.
   if not run.is_due(work.task) { return [] }
 
-  (attempt, stage) = match work.task {
+  (attempt, stage, at) = match work.task {
     :begin(attempt) => {
       run.begin(attempt)
-      (attempt, Stage.under_way)
+      (attempt, Stage.under_way, now)
     }
     :end(attempt) => {
       // The host changes in the transaction that saves the outcome, so neither happens alone.
       outcome = hosts.perform(edit tx, stored.host_of(attempt.step), run.action_of(attempt))
-      (attempt, run.end(attempt, outcome))
+      ended_at = Clock.now()
+      (attempt, run.end(attempt, outcome, ended_at), ended_at)
     }
+    // The job is early by this server's clock.
+    :expire(deadline) => fail jobs.again_in(deadline.at - now)
   }
 
-  var events: List<Event> = [stored.event_of(attempt, kind_of(attempt.phase, stage))]
-  if stage is :gave_up { events.push(stored.event_of(attempt, :gave_up)) }
+  var events: List<Event> = [stored.event_of(attempt, kind_of(attempt.phase, stage), at)]
+  if stage is :gave_up { events.push(stored.event_of(attempt, :gave_up, at)) }
   save(edit tx, stored, run, events)
 }
 
@@ -334,11 +383,11 @@ table kind_of(phase: Phase, stage: Stage) -> history.Kind {
   :compensation | :idle or :gave_up => :compensation_failed
 }
 
-fn RunRow.event_of(self, attempt: Attempt, kind: history.Kind) -> Event {
+fn RunRow.event_of(self, attempt: Attempt, kind: history.Kind, at: Moment) -> Event {
   run = @state.value
   Event {
     run_id: @id,
-    at: Clock.now(),
+    at,
     kind,
     step: run.plan.steps[attempt.step].name,
     host: @host_of(attempt.step),
@@ -352,6 +401,25 @@ fn RunRow.event_of(self, attempt: Attempt, kind: history.Kind) -> Event {
 // Whether a run that was going on now has this stop, with every step as it was.
 spec fn stops(was: Run, now: Run, stop: engine.Stop) -> Bool {
   not was.is_called_off() and now.stop == stop and now.progress == was.progress
+}
+
+// Whether the clock was last read at this time, when none of the run's gates was overdue.
+spec fn is_in_time(stored: RunRow, at: Moment) -> Bool {
+  last Clock.now returned at and not stored.state.value.has_late_gate(at)
+}
+
+// Whether a gate whose time was up has stopped the run, and `events` say so and no more.
+spec fn tells_of_expiry(events: [Event], stored: RunRow, run: Run) -> Bool {
+  run.stop is some(:expired(step))
+    and stops(stored.state.value, run, :expired(step))
+    and events is [event]
+    and stored.state.value.is_late(step, event.at)
+    and event == Event {
+      run_id: stored.id,
+      at: event.at,
+      kind: :gate_expired,
+      step: run.plan.steps[step].name,
+    }
 }
 
 // Whether these are the host and the action that the runbook has for this attempt.

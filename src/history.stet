@@ -19,6 +19,7 @@ pub table Kind           | level: logging.Level {
   gave_up                | :error
   aborted                | :warn
   gate_refused           | :warn
+  gate_expired           | :warn
   compensation_began     | :info
   compensation_succeeded | :info
   compensation_failed    | :warn

@@ -1049,6 +1049,82 @@ test "a timeout is from a millisecond to a week, and needs a gate" {
   })
 }
 
+fn expires_at(client: TestClient, run: Str, at: Int) -> Moment {
+  json.decode<Moment>(client.get(run).json_at("steps.{at}.expires_at"))
+}
+
+fn time_of(client: TestClient, run: Str, kind: history.Kind) -> Moment {
+  events_of(client, run).first_where(event => event.kind == kind)?.at else panic("it's on record")
+}
+
+test "a gate expires if nobody answers, counting from when its prerequisite completed" {
+  with_server(() => {
+    (ann, since) = (on_call(`{"delay_ms":3000}`), checkpoint())
+    run = start_run(ann, safe_mode_within(2000))
+    expect steps_reach(ann, run, "running waiting waiting")
+      and not has_field(ann, run, "expires_at")
+    expect reaches(ann, run, "awaiting_approval")
+    deadline = expires_at(ann, run, 1)
+    expect deadline == time_of(ann, run, :action_succeeded) + 2s
+    expect 5s <= deadline - time_of(ann, run, :run_started) < 6s
+
+    expect reaches(ann, run, "rolled_back") and not has_field(ann, run, "expires_at")
+    expect step_statuses(ann, run) == "compensated expired canceled"
+    cause = expect_cause(ann, run, :gate_expired)
+    expect cause.step == "flip" and cause.engineer is none and 0s <= cause.at - deadline < 1s
+    expect since.was_logged(`warn: gate_expired run=1 step="flip"`)
+    review(events_of(ann, run), safe_mode_within(2000), two_hosts, "ann")
+  })
+}
+
+test "a gate that's approved in time never expires" {
+  with_server(() => {
+    (ann, bo) = (on_call(`{"delay_ms":3000}`), engineer("bo"))
+    run = start_run(ann, safe_mode_within(2000))
+    is_early = each(false, true)
+    if not is_early {
+      expect reaches(ann, run, "awaiting_approval")
+      wait(1s)
+    }
+
+    expect approve(bo, run, "flip").status() == 204
+    expect consistently(5s, () => not has_field(ann, run, "expires_at"))
+    expect reaches(ann, run, "succeeded") and not story_of(ann, run).contains("gate_expired")
+  })
+}
+
+test "a gate's time goes on while the server is down" {
+  with_server(() => {
+    (ann, bo) = (on_call(), engineer("bo"))
+    run = start_run(ann, safe_mode_within(5000))
+    expect reaches(ann, run, "awaiting_approval")
+    kill()
+    wait(10s)
+    start([])
+    expect is_conflict(approve(bo, run, "flip"), "stopped")
+    expect reaches(ann, run, "rolled_back") and not state_of(ann, "web-1").is_drained
+    events = events_of(ann, run)
+    expect steps_with(events, :gate_expired) == ["flip"]
+      and steps_with(events, :approved).is_empty()
+  })
+}
+
+test "a gate with no prerequisite may wait a week from the start, and one with no timeout for good" {
+  with_server(() => {
+    ann = on_call()
+    run = start_run(ann, [timed(step("a"), 604_800_000)])
+    patient = start_run(ann, [gated(step("a"))])
+    expect expires_at(ann, run, 0) == time_of(ann, run, :run_started) + day * 7
+    move_clock(day * 7 - 10s)
+    wait(5s)
+    later = signed_in("ann")
+    expect step_statuses(later, run) == "awaiting_approval"
+    wait(7s)
+    expect story_of(later, run) == "run_started ann, gate_expired a, run_rolled_back"
+    expect step_statuses(later, patient) == "awaiting_approval"
+  })
+}
+
 // ## Crashes and races
 
 // A host counts restarts, so this shows an action or a compensation that took effect twice.
@@ -1454,7 +1530,7 @@ fn set_up_team(name: Str) -> Customer {
   expect root.post("/engineers/{leaver_id}/disable", "").status() == 204
 
   for host in two_hosts.values() { set_up_host(starter, host) }
-  steps = [gated(step("a")), gated(Step { ..step("b"), host: "db" })]
+  steps = [gated(step("a")), timed(Step { ..step("b"), host: "db" }, 604_800_000)]
   run = start_run(starter, steps, json.encode(two_hosts))
   expect approve(second, run, "a").status() == 204
   expect refuse(second, start_run(starter, steps, json.encode(two_hosts)), "b").status() == 204

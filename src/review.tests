@@ -15,7 +15,7 @@ const undoing = Kinds {
   failed: :compensation_failed,
 }
 
-const stops: [history.Kind] = [:aborted, :gate_refused]
+const stops: [history.Kind] = [:aborted, :gate_refused, :gate_expired]
 
 fn is_called_off(events: [Event]) -> Bool {
   events.any(event => event.kind == :gave_up or stops.has(event.kind))
@@ -70,11 +70,15 @@ pub fn review(events: [Event], steps: [Step], cast: Map<Text, Text>, starter: St
 fn expect_allowed(event: Event, step: Step, before: [Event], starter: Str) {
   is_undoing = is_called_off(before)
   is_approved = steps_with(before, :approved).has(step.name)
+  is_late = deadline_of(step, before) is some(deadline) and event.at >= deadline
   match event.kind {
     :approved | :gate_refused => {
-      expect step.is_gated and not is_approved and not is_undoing
+      expect step.is_gated and not is_approved and not is_undoing and not is_late
       expect event.engineer is some(approver) and approver != starter
       expect (event.reason is not none) == (event.kind == :gate_refused)
+    }
+    :gate_expired => {
+      expect is_late and not is_approved and event.engineer is none and event.reason is none
     }
     :action_began => {
       expect step.needs.all(need => steps_with(before, :action_succeeded).has(need))
@@ -90,6 +94,20 @@ fn expect_allowed(event: Event, step: Step, before: [Event], starter: Str) {
     }
     else => {}
   }
+}
+
+// When a step's gate runs out of time, if these events have started its timeout.
+fn deadline_of(step: Step, events: [Event]) -> Moment? {
+  timeout = Duration.from_ms(try step.gate_timeout_ms)
+  var reached = events[0].at
+  for need in step.needs {
+    done = try events.first_where(
+      event => event.kind == :action_succeeded and event.step == some(Text(need))
+    )
+    reached = max(reached, done.at)
+  }
+
+  reached + timeout
 }
 
 // Whether every attempt that has begun has ended.

@@ -147,6 +147,7 @@ data StepView {
   status: engine.StepStatus,
   attempts: Int,
   approved_by: Text?,
+  expires_at: Moment?,
 }
 
 data RunView is Json { summary: format.Flat<Summary>, cause: history.Entry?, steps: List<StepView> }
@@ -168,6 +169,7 @@ fn view_step(stored: RunRow, step: Size) -> StepView {
     status: run.step_status(step),
     attempts: run.progress[step].action.attempts,
     approved_by: run.progress[step].approver,
+    expires_at: run.expires_at(step),
   }
 }
 
