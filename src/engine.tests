@@ -193,6 +193,7 @@ port Watcher {
   began(name: Str, phase: Phase)
   ended(name: Str, phase: Phase, outcome: Outcome)
   gave_up()
+  stopped()
 }
 
 type Silent {}
@@ -202,13 +203,14 @@ Silent is Watcher {
   fn began(self, _name: Str, _phase: Phase) {}
   fn ended(self, _name: Str, _phase: Phase, _outcome: Outcome) {}
   fn gave_up(self) {}
+  fn stopped(self) {}
 }
 
 // Bit i of `needs` says whether a step needs the i-th of those before it.
-data Shape { needs: u8, is_gated: Bool, has_compensation: Bool }
+data Shape { needs: u8, is_gated: Bool, has_timeout: Bool, has_compensation: Bool }
 
 // The steps are written last first, so the plan has to sort them.
-fn steps_of(shapes: [Shape]) -> List<Step> {
+fn steps_of(shapes: [Shape], may_stop: Bool) -> List<Step> {
   var steps = List<Step>()
   for at, shape in shapes {
     var next = Step { ..step("s{at}"), is_gated: shape.is_gated }
@@ -216,6 +218,7 @@ fn steps_of(shapes: [Shape]) -> List<Step> {
       if ((shape.needs >> i) & 1) == 1 { next.needs.push("s{i}") }
     }
 
+    if may_stop and shape.is_gated and shape.has_timeout { next = timed(next) }
     if not shape.has_compensation { next.compensation = none }
     steps.push(next)
   }
@@ -223,7 +226,7 @@ fn steps_of(shapes: [Shape]) -> List<Step> {
   steps.reversed()
 }
 
-fn Run.play(edit self, task: Task, outcome: Outcome) {
+fn Run.play(edit self, task: Task, outcome: Outcome, now: Moment) {
   match task {
     :begin(made) => {
       Watcher.began(@plan.steps[made.step].name, made.phase)
@@ -231,25 +234,34 @@ fn Run.play(edit self, task: Task, outcome: Outcome) {
     }
     :end(made) => {
       Watcher.ended(@plan.steps[made.step].name, made.phase, outcome)
-      if @end(made, outcome, noon) is :gave_up { Watcher.gave_up() }
+      if @end(made, outcome, now) is :gave_up { Watcher.gave_up() }
     }
-    :expire(_) => panic("no gate has a timeout")
+    :expire(_) => panic("only the clock expires a gate")
   }
 }
 
 // Takes tasks and approvals in an order that the seed decides. A third of the attempts fail.
-fn play_out(steps: [Step], seed: u64) -> Run {
-  var run = start(steps), rng = random.new(seed), done = List<Task>()
+fn play_out(steps: [Step], seed: u64, may_stop: Bool) -> Run {
+  var run = start(steps), rng = random.new(seed), done = List<Task>(), now = noon
   while run.status() is not :succeeded | :rolled_back {
-    tasks = run.due_tasks()
+    now += 200ms
+    if run.expire(now) is not none { Watcher.stopped() }
+    tasks = run.due_tasks().filter(task => task is not :expire(_))
     expect not done.any(task => run.is_due(task))
-    if tasks.is_empty() or rng.below(4) == 0 {
+    if may_stop and rng.below(30) == 0 {
+      at = rng.below(steps.size + 1)
+      (if at == steps.size { run.abort(now) } else { run.refuse(at, "bo", now) }) catch _ {
+        continue
+      }
+
+      Watcher.stopped()
+    } else if tasks.is_empty() or rng.below(4) == 0 {
       at = rng.below(steps.size)
-      run.approve(at, "bo", noon) catch _ { continue }
+      run.approve(at, "bo", now) catch _ { continue }
       Watcher.approved(run.plan.steps[at].name)
     } else {
       task = tasks[rng.below(tasks.size)]
-      run.play(task, if rng.below(3) == 0 { :failed } else { :succeeded })
+      run.play(task, if rng.below(3) == 0 { :failed } else { :succeeded }, now)
       done.push(task)
     }
   }
@@ -265,8 +277,15 @@ fn successes(phase: Phase) -> List<Text> {
 }
 
 test "a run keeps the spec's rules" (shapes: [Shape; 7], seed: u64) with Watcher = Silent {} {
-  steps = steps_of(shapes)
-  run = play_out(steps, seed)
+  may_stop = each(false, true)
+  steps = steps_of(shapes, may_stop)
+  run = play_out(steps, seed, may_stop)
+
+  expect before Watcher.stopped() {
+    Watcher.stopped never called and Watcher.gave_up never called
+  }
+
+  expect before Watcher.approved(_) { Watcher.stopped never called }
 
   for each in steps {
     expect before Watcher.began(name, phase) {
@@ -274,6 +293,7 @@ test "a run keeps the spec's rules" (shapes: [Shape; 7], seed: u64) with Watcher
         each.needs.all(need => Watcher.ended(need, :action, :succeeded) called)
           and (not each.is_gated or Watcher.approved(name) called)
           and Watcher.gave_up never called
+          and Watcher.stopped never called
       }
     }
   }
@@ -291,7 +311,7 @@ test "a run keeps the spec's rules" (shapes: [Shape; 7], seed: u64) with Watcher
   }
 
   undone = successes(:compensation)
-  if Watcher.gave_up called {
+  if Watcher.gave_up called or Watcher.stopped called {
     expect run.status() == :rolled_back and undone == owed.reversed()
   } else {
     expect successes(:action).size == steps.size and undone.is_empty()

@@ -1350,6 +1350,177 @@ test "an approval that races a give-up comes wholly before it, or is refused" {
   })
 }
 
+test "when stops and an approval race, one stop counts, and it's the one that was acknowledged" {
+  set_time_limit(5m)
+  with_server(() => {
+    (ann, bo) = (on_call(), engineer("bo"))
+    steps = [counted("a"), timed(counted("b", ["a"]), 2000), gated(counted("c", ["b"]))]
+    run = start_run(ann, steps)
+    expect reaches(ann, run, "awaiting_approval")
+    wait(expires_at(ann, run, 1) - Clock.now() + each(-1s, -20ms, 0s))
+    (aborts, refusal, approval) = simulate(only: [], () => {
+      tasks.all(
+        () => tasks.map([ann, bo], by => abort(by, run)),
+        () => refuse(bo, run, "b"),
+        () => approve(bo, run, "b"),
+      )
+    })
+
+    expect reaches(ann, run, "rolled_back")
+    expect_true_record(ann, run, steps)
+    story = story_of(ann, run)
+    is_approved = story.contains("approved b bo")
+    for (reply, told, code) in [
+      (aborts[0], "aborted ann", "stopped"),
+      (aborts[1], "aborted bo", "stopped"),
+      (refusal, "gate_refused b bo", if is_approved { "already_approved" } else { "stopped" }),
+      (approval, "approved b bo", "stopped"),
+    ] {
+      expect if story.contains(told) { reply.status() == 204 } else { is_conflict(reply, code) }
+    }
+  })
+}
+
+test "a request that gets its turn after a deadline is too late, though the expiry comes later" {
+  with_server(() => {
+    (ann, bo) = (on_call(), engineer("bo"))
+    run = start_run(ann, [timed(counted("a"), 1000), gated(counted("b"))])
+    (path, body) = each(
+      ("steps/a/approve", ""),
+      ("steps/b/approve", ""),
+      ("steps/a/refuse", `{"reason":"No"}`),
+      ("abort", `{"reason":"No"}`),
+    )
+    (_, reply) = tasks.all(
+      () => hold("select from run for update"),
+      () => {
+        wait(200ms)
+        bo.post("{run}/{path}", body)
+      },
+    )
+
+    expect is_conflict(reply, "stopped") and reaches(ann, run, "rolled_back")
+    expect story_of(ann, run) == "run_started ann, gate_expired a, run_rolled_back"
+  })
+}
+
+test "after an outage, an overdue gate expires before any step ends or is tried again" {
+  with_server(() => {
+    ann = on_call(`{"faults":[{"action":"restart","times":1}]}`)
+    set_up_host(ann, "db-1", `{"delay_ms":3000}`)
+    is_retrying = each(true, false)
+    first = Step { ..counted("a"), host: if is_retrying { "web" } else { "db" } }
+    gates = [timed(counted("b"), 5000), timed(Step { ..counted("c"), host: "db" }, 6000)]
+    steps: List<Step> = [first, gates[0], gates[1]]
+    run = start_run(ann, steps, json.encode(two_hosts))
+    doing = if is_retrying { "retrying" } else { "running" }
+    expect steps_reach(ann, run, "{doing} awaiting_approval awaiting_approval")
+    kill()
+    wait(10s)
+    start([])
+
+    expect reaches(ann, run, "rolled_back")
+    expect_true_record(ann, run, steps)
+    expect story_of(ann, run).ends_with(
+      if is_retrying {
+        "action_failed a, gate_expired b, run_rolled_back"
+      } else {
+        "action_began a, gate_expired b, action_succeeded a, compensation_began a, compensation_succeeded a, run_rolled_back"
+      }
+    )
+  })
+}
+
+test "an expiry whose job is early by the server's clock waits for its time" {
+  with_server(() => {
+    ann = on_call()
+    steps = [timed(counted("a"), 1000)]
+    run = start_run(ann, steps)
+
+    // The clock is set back while the job waits for the run's lock.
+    _ = tasks.all(
+      () => hold("select from run for update"),
+      () => {
+        wait(1800ms)
+        move_clock(-30s)
+      },
+    )
+
+    expect consistently(25s, () => step_statuses(ann, run) == "awaiting_approval")
+    expect becomes_true(6s, () => step_statuses(ann, run) == "expired")
+    expect_true_record(ann, run, steps)
+  })
+}
+
+// Each way to stop a run of `held_chain`.
+table Way    | kind: history.Kind {
+  by_abort   | :aborted
+  by_refusal | :gate_refused
+  by_expiry  | :gate_expired
+}
+
+fn held_chain(way: Way) -> List<Step> {
+  last = counted("c", ["b"])
+  [
+    counted("a"),
+    counted("b", ["a"]),
+    if way == :by_expiry { timed(last, 2000) } else { gated(last) },
+  ]
+}
+
+fn ask_to_stop(by: TestClient, run: Str, way: Way) -> Reply? {
+  match way {
+    :by_abort => abort(by, run)
+    :by_refusal => refuse(by, run, "c")
+    :by_expiry => none
+  }
+}
+
+fn expect_stopped_once(client: TestClient, run: Str, way: Way) {
+  expect reaches(client, run, "rolled_back")
+  expect_true_record(client, run, held_chain(way))
+  _ = expect_cause(client, run, way.kind)
+  restarts = client.get("/hosts/web-1").json_at("state.restarts")
+  expect restarts == `{"a":1,"b":1,"undo-b":1,"undo-a":1}`
+}
+
+test "whatever fails, a stop is saved once, and each completed step is undone once" {
+  set_time_limit(10m)
+  with_server(() => {
+    (ann, root, way) = (on_call(), signed_in("root"), each(Way.all))
+    run = start_run(ann, held_chain(way))
+    expect reaches(ann, run, "awaiting_approval")
+    asked = simulate(() => {
+      reply = ask_to_stop(root, run, way)
+      wait(3s)
+      reply
+    })
+
+    // The request may have been cut off. One that was acknowledged has been saved.
+    if asked is some(first) and ask_to_stop(root, run, way) is some(again) {
+      if first.end is :status(204) or again.status() != 204 { expect is_conflict(again, "stopped") }
+    }
+
+    expect_stopped_once(ann, run, way)
+  })
+}
+
+test "a stopped run is undone wherever the server is killed" {
+  set_time_limit(5m)
+  with_server(() => {
+    (ann, root, way) = (on_call(`{"delay_ms":1000}`), signed_in("root"), each(Way.all))
+    run = start_run(ann, held_chain(way))
+    expect reaches(ann, run, "awaiting_approval")
+    if ask_to_stop(root, run, way) is some(reply) { expect reply.status() == 204 }
+    expect reaches(ann, run, "rolling_back")
+    wait(500ms * each(0..4))
+    expect ann.get(run).text_at("status") == "rolling_back"
+    kill()
+    start([])
+    expect_stopped_once(ann, run, way)
+  })
+}
+
 // Expects that the approval of a run's only step was saved with its event and its job, or not at
 // all, and that one which was acknowledged was saved.
 fn finish_approval(root: TestClient, run: Str, name: Name, reply: Reply) {
