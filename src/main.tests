@@ -1021,6 +1021,18 @@ test "a reason has 1 to 500 characters, isn't blank, has no NUL, and is kept as 
   })
 }
 
+const before_stops: Sql = embed "../test/before_stops.sql"
+
+test "runs that were saved before there were stops have their causes, and can be aborted" {
+  earlier = database.Migrations.steps[..12]
+  test_db.run(main, earlier, settings: admin_settings, inserts: [before_stops], () => {
+    ann = engineer("ann")
+    expect expect_cause(ann, "/runs/2", :gave_up).step == "check"
+    expect is_conflict(abort(ann, "/runs/2"), "given_up")
+    expect_abort_at_gate(ann, "/runs/1")
+  })
+}
+
 // ## Gates that expire
 
 fn timed(take inner: Step, timeout_ms: plans.GateTimeoutMs) -> Step {
