@@ -194,13 +194,37 @@ pub fn Run.new(take plan: Plan, starter: Str, now: Moment) -> Run {
 
 // Starts the timeouts of the steps that have just been reached.
 fn add_deadlines(edit deadlines: Map<Size, Moment>, plan: Plan, progress: [Progress], now: Moment) {
+  require progress.size == plan.steps.size
+  claim every step, deadline in old deadlines { deadlines.get(step) == deadline }
+  claim every step in 0..plan.steps.size {
+    if not (old deadlines).has(step) {
+      deadlines.get(step) == new_deadline(plan, progress, step, now)
+    }
+  }
+
   for step, written in plan.steps {
+    invariant every other, deadline in old deadlines { deadlines.get(other) == deadline }
+    invariant every other in 0..plan.steps.size {
+      if not (old deadlines).has(other) {
+        deadlines.get(other)
+          == if other < step { new_deadline(plan, progress, other, now) } else { none }
+      }
+    }
+
     if written.gate_timeout_ms is some(ms)
         and not deadlines.has(step)
         and have_completed(plan.prerequisites[step], progress) {
       deadlines[step] = now + Duration.from_ms(ms)
     }
   }
+}
+
+spec fn new_deadline(plan: Plan, progress: [Progress], step: Size, now: Moment) -> Moment? {
+  require step < plan.steps.size, progress.size == plan.steps.size
+
+  ms = try plan.steps[step].gate_timeout_ms
+  is_reached = every need in plan.prerequisites[step] { progress[need].action.stage is :succeeded }
+  if is_reached { now + Duration.from_ms(ms) } else { none }
 }
 
 fn have_completed(steps: [Size], progress: [Progress]) -> Bool {

@@ -329,7 +329,7 @@ fn carry_out(edit tx: Tx, work: Work) -> List<Event> {
   }
 
   claim before save(_, _, _, events) {
-    every event in events { last Clock.now returned event.at }
+    every event in events { Clock.now returned event.at }
   }
 
   // No step starts once a gate is overdue, and a timeout counts from the time that's recorded.
@@ -337,7 +337,11 @@ fn carry_out(edit tx: Tx, work: Work) -> List<Event> {
     if attempt.phase is :action { last Clock.now returned now and not run.has_late_gate(now) }
   }
 
-  claim before Run.end(_, _, _, at) { last Clock.now returned at }
+  claim before save(_, _, _, events) {
+    every Run.end(_, _, _, at) returned _ {
+      every event in events { event.at == at }
+    }
+  }
 
   stored = tx.find_for_update<RunRow>(Runs.rows(), work.run_id) else panic("a run is never removed")
   var run = copy stored.state.value
