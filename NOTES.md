@@ -60,6 +60,8 @@
   being undone, never expires.
 - A deadline goes by the clock of the server that handles each change. An answer counts when it gets
   its turn at the run, and not when it was sent.
+- If a server dies just as it expires a gate, the expiry may be recorded about 20 seconds late. The
+  gate is shut from its deadline all the same.
 - `timeout_without_gate` names its steps in the order that they were written. A runbook's other
   faults, such as a cycle, are reported first.
 - A request that's turned down records nothing.

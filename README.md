@@ -1,6 +1,6 @@
 # Incident Runbook Executor
 
-An HTTP service on Postgres that carries out incident runbooks against simulated hosts. It runs each step once its prerequisites have completed, retries those that fail, and waits at gates for a second person. If a step gives up, it undoes the completed steps, last first. All of it is recorded.
+An HTTP service on Postgres that carries out incident runbooks against simulated hosts. It runs each step once its prerequisites have completed, retries those that fail, and waits at gates for a second person. If a step gives up or the run is stopped, it undoes the completed steps, last first. All of it is recorded.
 
 ## Running it
 
@@ -10,6 +10,8 @@ An HTTP service on Postgres that carries out incident runbooks against simulated
     ADMIN_NAME=root ADMIN_PASSWORD='choose a long phrase' tmp/main
 
 It listens on 127.0.0.1:8080, unless you set `HOST` and `PORT`. `HOSTS` lists the names that it answers to. Any number of copies can share the database.
+
+To upgrade from a build that couldn't stop runs, shut down all of its copies first. One that's still serving would go on with a stopped run, and ignore a gate's timeout. It won't start again on the upgraded database.
 
 ## A rehearsal
 
@@ -36,6 +38,25 @@ This needs curl and jq. Ann starts a run on a host whose health checks fail, and
     api $ann /runs/1/events | jq -r '.items[] | [.at, .kind, .step, .engineer] | @tsv'
 
 The check gives up after three attempts, and then `flip` and `drain` are undone, in that order.
+
+## Stopping a run
+
+There are three ways to stop a run:
+
+- **Abort it.** Any engineer may, including its starter.
+- **Refuse a gate.** Whoever could approve a gate may refuse it, even before the run reaches it.
+- **Let a gate expire.** Give its step a `gate_timeout_ms`. That counts from when the step's last prerequisite completed, or from the run's start if it has none, and goes on while the server is down. While the step waits, the run shows its `expires_at`.
+
+This goes on from the rehearsal:
+
+    api $ann /runs --json '{"runbook_id": 1, "hosts": {"web": "web-1"}}'
+    sleep 1
+    api $root /runs/2/steps/flip/refuse --json '{"reason": "Peak traffic"}'
+    api $ann /runs/2 | jq .cause
+
+A stop works as a give-up does. No step starts or is tried again, an attempt that's under way may end, and then the completed steps are undone, last first. The step whose gate stopped the run is `refused` or `expired`, and others that won't go on are `canceled`. A stopped run can't be resumed.
+
+Only the first cause counts. After it, an abort, an approval or a refusal gets 409 `stopped` or `given_up`, and from a gate's deadline on it gets `stopped`. Aborting a run that has succeeded gets 409 `succeeded`. A run that's `rolling_back` or `rolled_back` has a `cause`, which is the event in its record that began the rollback: `aborted`, `gate_refused`, `gate_expired` or the first `gave_up`.
 
 ## Shutting someone out
 
@@ -87,10 +108,13 @@ All routes but `/login` and `/healthz` need a bearer token. A list has `items`, 
 | `GET /runbooks`, `GET /runbooks/:id` | Lists the runbooks, or shows one |
 | `POST /runs` | Starts a `runbook_id` on `hosts`, which maps each role to a host. A retry with the same `Idempotency-Key` header starts no second run |
 | `POST /runs/:id/steps/:step/approve` | Approves a gate. Whoever started the run gets 403 |
-| `GET /runs`, `GET /runs/:id` | Lists the runs, with an optional `?status=`, or shows one and its steps |
+| `POST /runs/:id/steps/:step/refuse` | Takes a `reason`, and stops the run. Its errors are those of approving |
+| `POST /runs/:id/abort` | Takes a `reason`, and stops the run |
+| `GET /runs`, `GET /runs/:id` | Lists the runs, with an optional `?status=`, or shows one, with its steps and any `cause` |
 | `GET /runs/:id/events` | The record of a run, in order |
 
-- **A step** has a `name`, a `host` and an `action`. The `host` is a role, such as `web`, which each run gives to one host. It may also have `needs`, a `compensation`, `is_gated` and `max_attempts`, which is 3 by default.
+- **A step** has a `name`, a `host` and an `action`. The `host` is a role, such as `web`, which each run gives to one host. It may also have `needs`, a `compensation`, `is_gated` and `max_attempts`, which is 3 by default. A gated one may have a `gate_timeout_ms`, from 1 to 604,800,000 (a week). On any other step, that gets 422 `timeout_without_gate`.
+- **A `reason`** has 1 to 500 characters, isn't all white space and has no NUL. It's kept as written.
 - **An action's `type`** is `drain`, `undrain`, `restart` (with a `process`), `set` (with a `setting` and a `value`), `unset` (with a `setting`) or `check_health`.
 - **A fault** such as `{"action": "restart", "times": 2}` fails the host's next two restarts. With no `times`, it fails them all. `delay_ms` is how long each action takes.
 - **A run's `status`** is `running`, `awaiting_approval`, `succeeded`, `rolling_back` or `rolled_back`.
@@ -101,18 +125,20 @@ All routes but `/login` and `/healthz` need a bearer token. A list has `items`, 
 These are proved of the rules in src/engine.stet, for every runbook and every order of events:
 
 - A step never starts before its prerequisites have completed, or before its gate is approved.
-- Whoever started a run never approves its gates. Anyone else can approve one that's still open, until a step gives up.
-- A step gives up just when its last attempt fails. After that, no step starts or is tried again.
-- Only a step that completed is compensated, and only after a give-up. Its compensation doesn't start until those of all the steps that completed later have succeeded.
+- Whoever started a run never approves or refuses its gates. Anyone else can do either to one that hasn't been approved, until a step gives up, the run is stopped or one of its gates is overdue. An abort works until then too, unless the run has succeeded.
+- A step gives up just when its last attempt fails. After that, or after a stop, no step starts or is tried again, no gate opens and no other stop counts.
+- A gate's deadline is its timeout after the run reached it, and never moves. A gate only expires from its deadline on, if it wasn't approved and the run isn't being undone. One that waits with a timeout is always due to expire.
+- Only a step that completed is compensated, and only after a give-up or a stop. Its compensation doesn't start until those of all the steps that completed later have succeeded.
 - An action or a compensation that has succeeded is never tried again, and a run isn't `rolled_back` until every compensation that's owed has succeeded.
-- Until a give-up, every step that's ready is due to start. A run that's `running` or `rolling_back` always has a task that's due.
-- Beginning an attempt, ending one or approving a gate leaves every other step as it was. A task that's been done is never due again.
-- A run is `rolling_back` or `rolled_back` just when a step has given up. Otherwise it's `awaiting_approval` just when a step waits for nothing but its gate. One that has ended has no task that's due and no gate that can be approved.
+- Until a give-up or a stop, every step that's ready is due to start. A run that's `running` or `rolling_back` always has a task that's due.
+- Beginning an attempt, ending one or approving a gate leaves every other step's attempts and approval as they were, and a stop leaves every step's. A task that's been done is never due again.
+- A run is `rolling_back` or `rolled_back` just when it was stopped or a step has given up, so it never then succeeds. Otherwise it's `awaiting_approval` just when a step waits for nothing but its gate. One that has ended has no task that's due and no gate that can be approved.
 
 These are proved of checking a runbook, in src/plans.stet:
 
-- A runbook with a cycle gets no plan. One is only refused for a cycle, a repeated name or an unknown prerequisite that it really has, and the check always ends with an answer.
+- A runbook with a cycle gets no plan. One is only refused for a cycle, a repeated name, an unknown prerequisite or a timeout without a gate that it really has, and the check always ends with an answer.
 - The names given for a cycle are steps that each need the next, with the last needing the first, and none is given twice.
+- A runbook with a timeout on a step that has no gate gets no plan. The names given for that are those of just such steps, and all of them.
 - A plan has just the steps that were written, each after those that it needs.
 
 That the route saves the plan, and puts those names in its reply, is only tested.
@@ -121,9 +147,10 @@ These are proved of the code that saves a run, in src/executor.stet and the modu
 
 - A run is started with the plan that was looked up for the request's runbook, and with the request's hosts, once those have passed their check. The check itself is only tested.
 - A run is only changed from the row that the same transaction has locked.
-- A change that starts a run, or makes a task due, adds that task's job. A job only ends without an error once a transaction has done its task or found that it isn't due.
+- A change that starts a run, or makes a task due, adds that task's job. A job only ends without an error once a transaction has done its task, found that it isn't due, or expired a gate and added a new job for the task if it's still due.
+- No gate is approved or refused, no run is aborted and no step starts if a gate of that run is overdue by the server's clock.
 - A host is asked at most once in that transaction, at the end of an attempt that's under way. It's the host and the action that the step names, and the outcome that's saved is the host's.
-- Each start, approval, beginning or end of an attempt, give-up and ending is recorded by the change that makes it, with its engineer or its host and a time read from the clock during that change. The engineer's name is the one that was looked up for the caller.
+- Each start, approval, stop, beginning or end of an attempt, give-up and ending is recorded by the change that makes it, with any engineer, reason or host, and a time read from the clock during that change. The engineer's name is the one that was looked up for the caller.
 - An attempt's outcome is decided once, from the faults in the host's row that the same transaction has locked.
 - An attempt that succeeds applies its action to its host once. A failed one applies nothing, and nor does setting up the host again.
 - Only a request to show a host calls the function that reads its whole state.
@@ -133,7 +160,8 @@ Those proofs stop at the calls to the database and the job queue: they say what'
 - That a transaction is saved whole or not at all, that the right rows are read and locked, and that a new run's row holds its state.
 - That a job reaches the queue as it was given, is run at its time, and is retried after a crash or a failure.
 - And so, that a run goes on to its end, and each action and compensation takes effect just once, through crashes, lost replies and races. Those tests compare the record with the spec's rules and with the hosts. The simulations try a sample of the possible faults, and `stet test --for 10m` tries more.
+- That a gate expires soon after its deadline, that just one of several stops that race is saved, and that the `cause` that's shown is the record's first stop or give-up.
 - That only an admin sees the list of accounts, that it has every account and no secret, and that disabling shuts an engineer out.
-- Who the caller is, which attempts a host's faults fail, what each action does to a host, the waits between attempts, the replies and the log.
+- Who the caller is, which attempts a host's faults fail, what each action does to a host, the waits between attempts, which reasons are accepted, the replies and the log.
 
 Two things are checked at run time. A run or a plan that's read from the database is tested against the rules about its state, such as that it has no cycle. And Postgres refuses to change or delete an event in the record.
