@@ -1,15 +1,17 @@
 # Notes
 
 ## Open question
-- Does a gate's deadline hold up the whole run, in the moment before its expiry is recorded? The
-  ticket only says that a late approval or refusal gets 409 `stopped`. So that this answer is always
-  true, the run counts as stopped from the deadline on: an abort, and an answer to any other gate,
-  get `stopped` too, no step starts, and the expiry is the cause.
+- May an engineer rerun a run and keep the approvals that they gave it themselves? The ticket says
+  that any engineer may rerun, and that approvals carry over. But the caller is the new run's
+  starter, and SPEC.md says that a starter can't approve their run's gates (rule 3). So the rerun
+  starts, and other people's approvals carry over, but the caller's own don't: those gates wait for
+  someone else. To keep every approval, have someone who gave none of them ask for the rerun.
 
 ## What must always hold
 1. A runbook whose prerequisites form a cycle is never saved, and the error names the cycle's steps.
 2. A step never starts before all its prerequisites have completed.
-3. A gated step never starts before its approval, and whoever started the run can't give that.
+3. A gated step never starts before its approval, and whoever started the run can't give that, even
+   by an approval that's carried over from an earlier run.
 4. Once a step has given up or the run is stopped, no step starts, and the run never succeeds.
 5. After a give-up or a stop, each completed step's compensation runs exactly once, in the reverse
    of the order in which the steps completed, even through a crash.
@@ -19,6 +21,10 @@
 9. Only an admin sees the list of accounts, and it never shows a password, a hash of one or a token.
 10. A gate never opens after it's refused or its time is up.
 11. A run is stopped at most once, and its cause never changes, even when requests race.
+12. From a gate's deadline on, the whole run counts as stopped, even before the expiry is recorded.
+    An abort and an answer to any gate get `stopped`, no step starts, and the expiry is the cause.
+13. A run is rerun at most once, even when requests race.
+14. A rerun changes neither the old run's steps nor its record.
 
 ## Other rules
 - Every engineer can see and use every host, runbook and run.
@@ -64,8 +70,19 @@
   gate is shut from its deadline all the same.
 - `timeout_without_gate` names its steps in the order that they were written. A runbook's other
   faults, such as a cycle, are reported first.
+- Only a run that's `rolled_back` can be rerun. The rerun has the same runbook and hosts, and every
+  step starts afresh. Approvals carry over if the cause is a give-up, and none does after a stop,
+  even if a step gave up later.
+- An approval carries over however old it is, and even if the old run never reached its gate. A gate
+  that's open in this way never expires, and can't be refused, but the run can be aborted.
+- A rerun only takes approvals from the run just before it. One that was left behind doesn't come
+  back in a later rerun.
+- An `approval_carried` event has the time of the rerun's start. The time of the approval itself is
+  in the record of the run that it was given to.
+- The old run's starter may approve the gates of a rerun that someone else started.
 - A request that's turned down records nothing.
-- An approval stands, and a run goes on, even if the engineer's account is then disabled.
+- An approval stands, and is carried over, and a run goes on, even if the engineer's account is then
+  disabled.
 - Runs may share a host, and don't wait for each other.
 - A host may have any number of settings and processes. One that's too large to show, at over about
   100 MB, can still be set up and used.
