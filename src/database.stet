@@ -101,5 +101,14 @@ pub Migrations is db.Schema {
     ),
     // An older build wouldn't see that a run is stopped, and would go on with it.
     db.step("add_stop_reason", "alter table run_event add column reason text").block_rollback(),
+    db.step("add_rerun_of", "alter table run add column rerun_of bigint references run"),
+    // A run is rerun at most once.
+    db.step(
+      "index_reruns",
+      """
+        create unique index concurrently if not exists run_by_rerun_of on run (rerun_of)
+        where rerun_of is not null
+        """,
+    ),
   ]
 }

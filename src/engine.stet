@@ -192,6 +192,20 @@ pub fn Run.new(take plan: Plan, starter: Str, now: Moment) -> Run {
   Run { plan, starter, progress, deadlines }
 }
 
+// A new run of the same plan, which `starter` starts.
+pub fn Run.rerun(self, starter: Str, now: Moment) -> Run {
+  claim if @status() is :rolled_back { succeeds } else { fails :not_rolled_back }
+  claim if succeeds {
+    result.plan == @plan
+      and result.starter == starter
+      and result.stop is none
+      and every progress in result.progress { progress == Progress {} }
+  }
+
+  if @status() is not :rolled_back { fail Refusal.not_rolled_back }
+  Run(@plan, starter, now)
+}
+
 // Starts the timeouts of the steps that have just been reached.
 fn add_deadlines(edit deadlines: Map<Size, Moment>, plan: Plan, progress: [Progress], now: Moment) {
   require progress.size == plan.steps.size
@@ -355,7 +369,14 @@ pub table wait_before(number: Int) -> Duration {
 
 // ## Changes
 
-pub type Refusal = own_run | not_gated | already_approved | stopped | given_up | succeeded
+pub type Refusal =
+  | own_run
+  | not_gated
+  | already_approved
+  | stopped
+  | given_up
+  | succeeded
+  | not_rolled_back
 
 // A gate may be approved before the run reaches it.
 pub fn Run.approve(edit self, step: Size, approver: Str, now: Moment) {

@@ -23,7 +23,14 @@ pub fn runs() -> sql.Rows<Runs> { Runs.rows().read_only() }
 pub type Cast = Map<Text, Text>
 
 // `status` repeats the state's, so that a list of runs needn't read each one's state.
-pub data RunRow is Row { id: Int, hosts: AsText<Cast>, state: AsText<Run>, status: Status }
+pub data RunRow is Row {
+  id: Int,
+  runbook_id: Int,
+  hosts: AsText<Cast>,
+  state: AsText<Run>,
+  status: Status,
+  rerun_of: Int?,
+}
 
 pub fn RunRow.host_of(self, step: Size) -> Text {
   @hosts.value.get(@state.value.plan.steps[step].host) else panic("a run has a host for each role")
@@ -52,14 +59,70 @@ pub fn start(edit tx: Tx, runbook_id: Int, take plan: Plan, cast: Cast, starter:
   }
 
   now = Clock.now()
-  run = Run(plan, starter, now)
+  add_run(edit tx, runbook_id, cast, Run(plan, starter, now), none, now)
+}
+
+// Returns the new run's id.
+pub fn rerun(edit tx: Tx, run_id: Int, starter: Str) -> Int {
+  // The new run is made from the old one's locked row, once that's been found to have no rerun.
+  claim if succeeds { add_run returned result }
+  claim before has_rerun(_, asked) {
+    asked == run_id and last Tx.find_for_update<RunRow> returned some(_)
+  }
+
+  claim before add_run(_, runbook_id, cast, run, rerun_of, at) {
+    not add_run called
+      and rerun_of == run_id
+      and last has_rerun returned false
+      and last Clock.now returned at
+      and last Tx.find_for_update<RunRow> returned some(locked)
+      and runbook_id == locked.runbook_id
+      and identical(cast, locked.hosts.value)
+      and any Run.rerun(earlier, by, began) returned made {
+        identical(earlier, locked.state.value)
+          and by == starter
+          and began == at
+          and identical(made, run)
+      }
+  }
+
+  // The old run isn't changed. Its lock makes those who would rerun it take turns.
+  stored = error.found(tx.find_for_update<RunRow>(Runs.rows(), run_id))
+  if has_rerun(edit tx, run_id) {
+    fail error.conflict("that run has been rerun", code: "already_rerun")
+  }
+
+  now = Clock.now()
+  run = stored.state.value.rerun(starter, now) catch refusal { fail error_for(refusal) }
+  add_run(edit tx, stored.runbook_id, stored.hosts.value, run, run_id, now)
+}
+
+fn has_rerun(edit tx: Tx, run_id: Int) -> Bool {
+  tx.one<Int>("select id from {Runs.rows()} where rerun_of = {run_id}") is not none
+}
+
+// Saves a new run, with its first events and its jobs. Returns its id.
+fn add_run(edit tx: Tx, runbook_id: Int, cast: Cast, run: Run, rerun_of: Int?, now: Moment) -> Int {
+  claim history.record.calls.size <= 1
+  claim if succeeds {
+    any history.record(_, events) returned _ {
+      events == [Event { run_id: result, at: now, kind: :run_started, engineer: run.starter }]
+    }
+  }
+
+  claim if succeeds {
+    every task: Task {
+      if run.is_due(task) { has_added_job(result, task) }
+    }
+  }
+
   started = row.required(tx.execute_one<RunRow>("""
-    insert into {Runs.rows()} (runbook_id, started_by, hosts, state, status)
-    values ({runbook_id}, {starter}, {AsText(cast)}, {AsText(run)}, {run.status()})
+    insert into {Runs.rows()} (runbook_id, started_by, hosts, state, status, rerun_of)
+    values ({runbook_id}, {run.starter}, {AsText(cast)}, {AsText(run)}, {run.status()}, {rerun_of})
     returning *
     """))
   for task in run.due_tasks() { schedule(edit tx, started, task) }
-  event = Event { run_id: started.id, at: now, kind: :run_started, engineer: starter }
+  event = Event { run_id: started.id, at: now, kind: :run_started, engineer: run.starter }
   history.record(edit tx, [event])
   started.id
 }
@@ -151,6 +214,7 @@ fn error_for(refusal: engine.Refusal) -> error.Error {
     :stopped => error.conflict("that run has been stopped", code: "stopped")
     :given_up => error.conflict("a step of that run has given up", code: "given_up")
     :succeeded => error.conflict("that run has succeeded", code: "succeeded")
+    :not_rolled_back => error.conflict("that run hasn't been rolled back", code: "not_rolled_back")
   }
 }
 

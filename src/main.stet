@@ -24,7 +24,7 @@ claim before executor.save(_, before, _, _) inside db.transaction {
 
 // Nothing else writes, so the claims on these functions cover every change to a run or a host.
 claim never uses Db.write except [
-  executor.start,
+  executor.add_run,
   executor.save,
   hosts.set_up,
   hosts.perform,
@@ -32,6 +32,8 @@ claim never uses Db.write except [
   accounts.add_routes,
   accounts.add_first_admin,
 ]
+
+claim never uses executor.add_run except [executor.start, executor.rerun]
 
 claim never uses executor.save except [
   executor.approve,

@@ -1137,6 +1137,102 @@ test "a gate with no prerequisite may wait a week from the start, and one with n
   })
 }
 
+// ## Running a run again
+
+fn rerun(by: TestClient, run: Str) -> Reply { by.post("{run}/rerun", "") }
+
+// Returns the new run's path.
+fn run_again(by: TestClient, run: Str) -> Text {
+  reply = rerun(by, run)
+  expect reply.status() == 201
+  "/runs/{reply.int_at("id")}"
+}
+
+fn fails_times(kind: simulator.ActionType, times: Int) -> Text {
+  "\{\"faults\":[\{\"action\":\"{kind}\",\"times\":{times}}]}"
+}
+
+// All that's shown of a run and its record.
+fn all_of(client: TestClient, run: Str) -> Text {
+  client.get(run).body + client.get("{run}/events").body
+}
+
+fn count_runs(client: TestClient) -> Int { client.get("/runs").int_at("items.size") }
+
+test "a rerun has the same runbook and hosts, its own starter, and all its attempts" {
+  with_server(() => {
+    (ann, cy) = (on_call(), engineer("cy"))
+    set_up_host(ann, "db-1", fails_times(:check_health, 5))
+    _ = save_runbook(ann, [step("unused")])
+    steps = [counted("a"), Step { ..doomed(["a"]), host: "db", max_attempts: 3 }]
+    first = start_run(ann, steps, json.encode(two_hosts))
+    expect reaches(ann, first, "rolled_back")
+    shown = all_of(ann, first)
+
+    second = run_again(cy, first)
+    expect reaches(ann, second, "succeeded")
+    run = ann.get(second)
+    expect run.int_at("runbook_id") == 2 and run.text_at("started_by") == "cy"
+    expect run.int_at("rerun_of") == run_id_of(first) and not has_field(ann, second, "cause")
+    expect run.int_at("steps.0.attempts") == 1 and run.int_at("steps.1.attempts") == 3
+    review(events_of(ann, second), steps, two_hosts, "cy")
+    expect ann.get("/hosts/web-1").json_at("state.restarts") == `{"a":2,"undo-a":1}`
+    expect all_of(ann, first) == shown and not has_field(ann, first, "rerun_of")
+    expect not has_field(ann, "/runs", "rerun_of")
+  })
+}
+
+test "only a run that's rolled back is rerun, and only once" {
+  with_server(() => {
+    (ann, bo, cy) = (on_call(fails_times(:check_health, 3)), engineer("bo"), engineer("cy"))
+    first = start_run(ann, safe_mode())
+    expect approve(bo, first, "flip").status() == 204 and reaches(ann, first, "rolled_back")
+    expect rerun(anonymous(), first).status() == 401
+    second = run_again(ann, first)
+    expect approve(bo, second, "flip").status() == 204
+    expect reaches(ann, second, "succeeded")
+    expect is_conflict(rerun(cy, first), "already_rerun")
+    expect is_conflict(rerun(cy, second), "not_rolled_back")
+    expect rerun(cy, "/runs/999999").status() == 404
+
+    set_up_host(ann, "web-1", `{"delay_ms":5000}`)
+    other = start_run(ann, safe_mode())
+    for status in ["running", "awaiting_approval", "rolling_back"] {
+      if status == "rolling_back" { expect abort(ann, other).status() == 204 }
+      expect reaches(ann, other, status) and is_conflict(rerun(cy, other), "not_rolled_back")
+    }
+
+    expect count_runs(ann) == 3
+  })
+}
+
+test "a rerun's gate waits as a new run's does, and its timeout counts afresh" {
+  with_server(() => {
+    (ann, bo) = (on_call(fails_times(:drain, 3)), engineer("bo"))
+    first = start_run(ann, safe_mode_within(60_000))
+    expect reaches(ann, first, "rolled_back") and expect_cause(ann, first, :gave_up).step == "drain"
+    wait(70s)
+
+    second = run_again(ann, first)
+    expect steps_reach(ann, second, "completed awaiting_approval waiting")
+    expect story_of(ann, second) == "run_started ann, action_began drain, action_succeeded drain"
+    expect expires_at(ann, second, 1) == time_of(ann, second, :action_succeeded) + 60s
+    expect approve(bo, second, "flip").status() == 204 and reaches(ann, second, "succeeded")
+  })
+}
+
+test "a gate that expired has all its time again in a rerun, and may expire again" {
+  with_server(() => {
+    ann = on_call()
+    first = start_run(ann, [timed(step("a"), 2000)])
+    expect reaches(ann, first, "rolled_back")
+    second = run_again(ann, first)
+    expect expires_at(ann, second, 0) == time_of(ann, second, :run_started) + 2s
+    expect reaches(ann, second, "rolled_back")
+    expect story_of(ann, second) == "run_started ann, gate_expired a, run_rolled_back"
+  })
+}
+
 // ## Crashes and races
 
 // A host counts restarts, so this shows an action or a compensation that took effect twice.
@@ -1698,6 +1794,7 @@ test "a stranger can neither see nor do anything" {
     expect approve(anonymous(), run, "a").status() == 401
     expect refuse(anonymous(), run, "a").status() == 401
     expect abort(anonymous(), run).status() == 401
+    expect rerun(anonymous(), run).status() == 401
   })
 }
 
@@ -1717,7 +1814,9 @@ fn set_up_team(name: Str) -> Customer {
   run = start_run(starter, steps, json.encode(two_hosts))
   expect approve(second, run, "a").status() == 204
   expect refuse(second, start_run(starter, steps, json.encode(two_hosts)), "b").status() == 204
-  expect abort(second, start_run(starter, steps, json.encode(two_hosts))).status() == 204
+  aborted = start_run(starter, steps, json.encode(two_hosts))
+  expect abort(second, aborted).status() == 204
+  expect rerun(starter, aborted).status() == 201
   Customer {
     people: [second, starter],
     staff: [root],

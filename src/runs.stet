@@ -20,6 +20,7 @@ import ./runbooks
 pub fn add_routes(edit router: http.Router<Text>) {
   // Each of a runbook's steps may have a role of its own, and this names a host for each.
   router.with(http.Options { max_body: 128 << 10 }, group => group.change("POST /runs", start))
+  router.change("POST /runs/:id/rerun", rerun)
   router.write("POST /runs/:id/steps/:step/approve", approve)
   router.write("POST /runs/:id/steps/:step/refuse", refuse)
   router.write("POST /runs/:id/abort", abort)
@@ -49,6 +50,13 @@ fn start(caller: SignedIn<Text>, edit tx: Tx, new: NewRun) -> Created<Started> {
   check_cast(edit tx, plan, new.hosts)
   starter = accounts.name_of(edit tx, caller)
   Created(Started { id: executor.start(edit tx, new.runbook_id, plan, new.hosts, starter) })
+}
+
+fn rerun(caller: SignedIn<Text>, edit tx: Tx, id: Int) -> Created<Started> {
+  claim before executor.rerun(_, run_id, starter) { run_id == id and is_name_of(caller, starter) }
+
+  starter = accounts.name_of(edit tx, caller)
+  Created(Started { id: executor.rerun(edit tx, id, starter) })
 }
 
 spec fn is_name_of(caller: SignedIn<Text>, name: Str) -> Bool {
@@ -150,7 +158,12 @@ data StepView {
   expires_at: Moment?,
 }
 
-data RunView is Json { summary: format.Flat<Summary>, cause: history.Entry?, steps: List<StepView> }
+data RunView is Json {
+  summary: format.Flat<Summary>,
+  rerun_of: Int?,
+  cause: history.Entry?,
+  steps: List<StepView>,
+}
 
 fn show(_: SignedIn<Text>, edit tx: Tx, id: Int) -> RunView {
   summary = error.found(tx.find<Summary>(executor.runs(), id))
@@ -158,7 +171,7 @@ fn show(_: SignedIn<Text>, edit tx: Tx, id: Int) -> RunView {
   steps = List.filled_by(stored.state.value.progress.size, step => view_step(stored, step))
   is_undoing = summary.status is :rolling_back | :rolled_back
   cause = if is_undoing { history.cause_of(edit tx, id) } else { none }
-  RunView { summary: format.Flat(summary), cause, steps }
+  RunView { summary: format.Flat(summary), rerun_of: stored.rerun_of, cause, steps }
 }
 
 fn view_step(stored: RunRow, step: Size) -> StepView {
