@@ -192,18 +192,40 @@ pub fn Run.new(take plan: Plan, starter: Str, now: Moment) -> Run {
   Run { plan, starter, progress, deadlines }
 }
 
-// A new run of the same plan, which `starter` starts.
+// A new run of the same plan, which keeps this one's approvals unless it was stopped. Those that
+// `starter` gave are left behind, since nobody approves a run that they started.
 pub fn Run.rerun(self, starter: Str, now: Moment) -> Run {
   claim if @status() is :rolled_back { succeeds } else { fails :not_rolled_back }
   claim if succeeds {
-    result.plan == @plan
-      and result.starter == starter
-      and result.stop is none
-      and every progress in result.progress { progress == Progress {} }
+    result.plan == @plan and result.starter == starter and result.stop is none
+  }
+
+  claim if succeeds {
+    every step, progress in result.progress {
+      progress == Progress { approver: progress.approver }
+        and if @stop is not none or @progress[step].approver == starter {
+          progress.approver is none
+        } else {
+          progress.approver == @progress[step].approver
+        }
+    }
+  }
+
+  claim if succeeds {
+    every step in 0..result.progress.size {
+      if result.deadlines.has(step) { result.counts_from(step, now) }
+    }
   }
 
   if @status() is not :rolled_back { fail Refusal.not_rolled_back }
-  Run(@plan, starter, now)
+  progress = @progress.map(was => {
+    is_carried = @stop is none and was.approver != starter
+    Progress { approver: if is_carried { was.approver } else { none } }
+  })
+
+  var deadlines = Map<Size, Moment>()
+  add_deadlines(edit deadlines, @plan, progress, now)
+  Run { plan: @plan, starter, progress, deadlines }
 }
 
 // Starts the timeouts of the steps that have just been reached.

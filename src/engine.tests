@@ -185,6 +185,23 @@ test "a gate never expires once its run is being undone" {
   expect run.approve(1, "bo", noon + 1h) fails :given_up
 }
 
+test "a rerun keeps others' approvals after a give-up, and none after a stop that came first" {
+  var run = start([step("bad"), timed(step("a")), timed(step("b")), gated(step("c"))])
+  run.approve(1, "bo", noon)
+  run.approve(2, "cy", noon)
+  run.make(attempt(0), :failed)
+  run.begin(attempt(0, 2))
+  is_stopped = each(false, true)
+  if is_stopped { run.refuse(3, "bo", noon) }
+  expect run.rerun("cy", noon) fails :not_rolled_back
+  expect run.end(attempt(0, 2), :failed, noon) == :gave_up
+
+  next = run.rerun("cy", noon + 1h)
+  expect next.progress[1] == Progress { approver: if is_stopped { none } else { "bo" } }
+  for at in [0, 2, 3] { expect next.progress[at] == Progress {} }
+  expect (next.expires_at(1) is not none) == is_stopped and next.expires_at(2) == noon + 1h + 5s
+}
+
 // ## Any runbook, in any order
 // This plays a run to its end, and judges it only by what its hosts and approvers saw.
 

@@ -106,7 +106,9 @@ fn add_run(edit tx: Tx, runbook_id: Int, cast: Cast, run: Run, rerun_of: Int?, n
   claim history.record.calls.size <= 1
   claim if succeeds {
     any history.record(_, events) returned _ {
-      events == [Event { run_id: result, at: now, kind: :run_started, engineer: run.starter }]
+      events
+        == [Event { run_id: result, at: now, kind: :run_started, engineer: run.starter }]
+          + carried_approvals(result, run, now)
     }
   }
 
@@ -123,8 +125,23 @@ fn add_run(edit tx: Tx, runbook_id: Int, cast: Cast, run: Run, rerun_of: Int?, n
     """))
   for task in run.due_tasks() { schedule(edit tx, started, task) }
   event = Event { run_id: started.id, at: now, kind: :run_started, engineer: run.starter }
-  history.record(edit tx, [event])
+  carried = carried_approvals(started.id, run, now)
+  history.record(edit tx, [event] + carried)
+  history.log_after_commit(edit tx, carried)
   started.id
+}
+
+// An event for each approval that a new run starts with, in the order of its steps.
+fn carried_approvals(run_id: Int, run: Run, at: Moment) -> List<Event> {
+  var events = List<Event>()
+  for i, progress in run.progress {
+    if progress.approver is some(engineer) {
+      step = run.plan.steps[i].name
+      events.push(Event { run_id, at, kind: :approval_carried, step, engineer })
+    }
+  }
+
+  events
 }
 
 // Returns the events to log.

@@ -13,6 +13,7 @@ Events is tables.Shared { name = "run_event" }
 pub table Kind           | level: logging.Level {
   run_started            | :info
   approved               | :info
+  approval_carried       | :info
   action_began           | :info
   action_succeeded       | :info
   action_failed          | :warn
@@ -69,13 +70,26 @@ pub fn cause_of(edit tx: Tx, run_id: Int) -> Entry? {
 // Call this once the events have been committed, since a transaction may be run twice.
 pub fn log(events: [Event]) {
   for event in events {
-    var fields: List<(LogLine, LogLine)> = [("run", "{event.run_id}")]
-    if event.step is some(step) { fields.push(("step", "{step}")) }
-    if event.host is some(host) { fields.push(("host", "{host}")) }
-    if event.action is some(action) { fields.push(("action", "{action}")) }
-    if event.attempt is some(attempt) { fields.push(("attempt", "{attempt}")) }
-    if event.engineer is some(engineer) { fields.push(("engineer", "{engineer}")) }
-    if event.reason is some(reason) { fields.push(("reason", "{reason}")) }
-    logging.log(event.kind.level, "{event.kind}", fields)
+    logging.log(event.kind.level, "{event.kind}", fields_of(event))
   }
+}
+
+// Writes the same lines as `log`, for a `change` route, whose handler ends before its commit.
+pub fn log_after_commit(edit tx: Tx, events: [Event]) {
+  for event in events {
+    var line: LogLine = "{event.kind.level}: {event.kind}"
+    for (name, value) in fields_of(event) { line.add(" {name}={value}") }
+    tx.log_after_commit(line)
+  }
+}
+
+fn fields_of(event: Event) -> List<(LogLine, LogLine)> {
+  var fields: List<(LogLine, LogLine)> = [("run", "{event.run_id}")]
+  if event.step is some(step) { fields.push(("step", "{step}")) }
+  if event.host is some(host) { fields.push(("host", "{host}")) }
+  if event.action is some(action) { fields.push(("action", "{action}")) }
+  if event.attempt is some(attempt) { fields.push(("attempt", "{attempt}")) }
+  if event.engineer is some(engineer) { fields.push(("engineer", "{engineer}")) }
+  if event.reason is some(reason) { fields.push(("reason", "{reason}")) }
+  fields
 }

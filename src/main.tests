@@ -1159,6 +1159,14 @@ fn all_of(client: TestClient, run: Str) -> Text {
 
 fn count_runs(client: TestClient) -> Int { client.get("/runs").int_at("items.size") }
 
+// Ann starts `safe_mode` on a host that fails its next health checks, and Bo approves its gate.
+fn give_up_past_gate(ann: TestClient, bo: TestClient) -> Text {
+  run = start_run(ann, safe_mode())
+  expect approve(bo, run, "flip").status() == 204 and reaches(ann, run, "rolled_back")
+  expect expect_cause(ann, run, :gave_up).step == "check"
+  run
+}
+
 test "a rerun has the same runbook and hosts, its own starter, and all its attempts" {
   with_server(() => {
     (ann, cy) = (on_call(), engineer("cy"))
@@ -1185,11 +1193,9 @@ test "a rerun has the same runbook and hosts, its own starter, and all its attem
 test "only a run that's rolled back is rerun, and only once" {
   with_server(() => {
     (ann, bo, cy) = (on_call(fails_times(:check_health, 3)), engineer("bo"), engineer("cy"))
-    first = start_run(ann, safe_mode())
-    expect approve(bo, first, "flip").status() == 204 and reaches(ann, first, "rolled_back")
+    first = give_up_past_gate(ann, bo)
     expect rerun(anonymous(), first).status() == 401
     second = run_again(ann, first)
-    expect approve(bo, second, "flip").status() == 204
     expect reaches(ann, second, "succeeded")
     expect is_conflict(rerun(cy, first), "already_rerun")
     expect is_conflict(rerun(cy, second), "not_rolled_back")
@@ -1230,6 +1236,110 @@ test "a gate that expired has all its time again in a rerun, and may expire agai
     expect expires_at(ann, second, 0) == time_of(ann, second, :run_started) + 2s
     expect reaches(ann, second, "rolled_back")
     expect story_of(ann, second) == "run_started ann, gate_expired a, run_rolled_back"
+  })
+}
+
+// Expects that Ann's rerun of `first` has gone through on Bo's approval, with no further request.
+fn expect_carried_through(client: TestClient, first: Str, second: Str) {
+  expect reaches(client, second, "succeeded")
+  run = client.get(second)
+  expect run.int_at("rerun_of") == run_id_of(first) and run.text_at("steps.1.approved_by") == "bo"
+  for i in 0..3 { expect run.int_at("steps.{i}.attempts") == 1 }
+  expect story_of(client, second)
+    .starts_with("run_started ann, approval_carried flip bo, action_began drain")
+  expect steps_with(events_of(client, second), :approved).is_empty()
+  review(events_of(client, second), safe_mode(), two_hosts, "ann")
+  expect client.get("/hosts/web-1").json_at("state")
+    == `{"is_drained":true,"settings":{"mode":"safe"},"restarts":{}}`
+}
+
+test "after a give-up, an approval carries over, and is recorded and logged" {
+  with_server(() => {
+    (ann, bo) = (on_call(fails_times(:check_health, 3)), engineer("bo"))
+    first = give_up_past_gate(ann, bo)
+    (shown, since) = (all_of(ann, first), checkpoint())
+    expect_carried_through(ann, first, run_again(ann, first))
+    expect all_of(ann, first) == shown and not has_field(ann, first, "rerun_of")
+    expect since.was_logged(`info: approval_carried run=2 step="flip" engineer="bo"`)
+  })
+}
+
+test "an approval that was carried is carried again" {
+  with_server(() => {
+    (ann, bo) = (on_call(fails_times(:check_health, 6)), engineer("bo"))
+    second = run_again(engineer("cy"), give_up_past_gate(ann, bo))
+    expect reaches(ann, second, "rolled_back") and ann.get(second).text_at("started_by") == "cy"
+    expect step_statuses(ann, second) == "compensated compensated gave_up"
+    expect_carried_through(ann, second, run_again(ann, second))
+  })
+}
+
+test "after a stop, no approval carries over" {
+  with_server(() => {
+    (ann, bo, way) = (on_call(`{"delay_ms":2000}`), engineer("bo"), each(Way.all))
+    var steps = safe_mode()
+    if way != :by_abort { steps.push(timed(step("c", ["drain"]), 1000)) }
+    first = start_run(ann, steps)
+    expect becomes_true(1s, () => step_statuses(ann, first).starts_with("running"))
+    expect approve(bo, first, "flip").status() == 204
+    _ = ask_to_stop(if way == :by_abort { ann } else { bo }, first, way)
+    expect reaches(ann, first, "rolled_back")
+    _ = expect_cause(ann, first, way.kind)
+
+    second = run_again(ann, first)
+    expect becomes_true(
+      5s,
+      () => step_statuses(ann, second).starts_with("completed awaiting_approval waiting"),
+    )
+    expect not has_field(ann, second, "approved_by")
+    expect not story_of(ann, second).contains("approval_carried")
+  })
+}
+
+test "whoever reruns a run loses the approvals that they gave it, and can't give them again" {
+  with_server(() => {
+    (ann, bo, cy) = (on_call(unhealthy), engineer("bo"), engineer("cy"))
+    steps = [gated(step("a")), gated(step("b", ["a"])), doomed(["b"])]
+    first = start_run(ann, steps)
+    expect approve(cy, first, "a").status() == 204 and approve(bo, first, "b").status() == 204
+    expect reaches(ann, first, "rolled_back")
+
+    second = run_again(bo, first)
+    expect steps_reach(ann, second, "completed awaiting_approval waiting")
+    expect approve(bo, second, "b").text_at("code") == "own_run"
+    wait(10s)
+    expect story_of(ann, second)
+      == "run_started bo, approval_carried a cy, action_began a, action_succeeded a"
+
+    expect approve(ann, second, "b").status() == 204 and reaches(ann, second, "rolled_back")
+    review(events_of(ann, second), steps, two_hosts, "bo")
+    third = run_again(ann, second)
+    expect steps_reach(ann, third, "completed awaiting_approval waiting")
+    expect steps_with(events_of(ann, third), :approval_carried) == ["a"]
+  })
+}
+
+test "carried approvals are in the steps' order, and stand though never used or their giver is gone" {
+  with_server(() => {
+    (ann, root) = (
+      on_call(`{"delay_ms":3000,"faults":[{"action":"check_health","times":1}]}`),
+      signed_in("root"),
+    )
+    id = add_account(root, "bo").text_at("id")
+    steps = [timed(step("y", ["z"]), 1000), timed(step("z", ["check"]), 1000), doomed([])]
+    first = start_run(ann, steps)
+    expect approve(root, first, "y").status() == 204
+    expect approve(signed_in("bo"), first, "z").status() == 204
+    expect reaches(ann, first, "rolled_back")
+    expect root.post("/engineers/{id}/disable", "").status() == 204
+
+    second = run_again(ann, first)
+    expect is_conflict(refuse(root, second, "z"), "already_approved")
+    expect consistently(8s, () => not has_field(ann, second, "expires_at"))
+    expect reaches(ann, second, "succeeded")
+    expect story_of(ann, second)
+      .starts_with("run_started ann, approval_carried z bo, approval_carried y root, action_began")
+    review(events_of(ann, second), steps, two_hosts, "ann")
   })
 }
 

@@ -69,13 +69,19 @@ pub fn review(events: [Event], steps: [Step], cast: Map<Text, Text>, starter: St
 // Expects that what came `before` an event allows it.
 fn expect_allowed(event: Event, step: Step, before: [Event], starter: Str) {
   is_undoing = is_called_off(before)
-  is_approved = steps_with(before, :approved).has(step.name)
+  is_approved =
+    (steps_with(before, :approved) + steps_with(before, :approval_carried)).has(step.name)
   is_late = deadline_of(step, before) is some(deadline) and event.at >= deadline
   match event.kind {
     :approved | :gate_refused => {
       expect step.is_gated and not is_approved and not is_undoing and not is_late
       expect event.engineer is some(approver) and approver != starter
       expect (event.reason is not none) == (event.kind == :gate_refused)
+    }
+    :approval_carried => {
+      expect step.is_gated and not is_approved and event.at == before[0].at
+      expect event.engineer is some(approver) and approver != starter
+      expect before[1..].all(earlier => earlier.kind == :approval_carried)
     }
     :gate_expired => {
       expect is_late and not is_approved and event.engineer is none and event.reason is none
