@@ -1343,6 +1343,21 @@ test "carried approvals are in the steps' order, and stand though never used or 
   })
 }
 
+const before_reruns: Sql = embed "../test/before_reruns.sql"
+
+test "runs that were saved before there were reruns are rerun" {
+  earlier = database.Migrations.steps[..14]
+  test_db.run(main, earlier, settings: admin_settings, inserts: [before_reruns], () => {
+    ann = engineer("ann")
+    shown = all_of(ann, "/runs/1")
+    expect_carried_through(ann, "/runs/1", run_again(ann, "/runs/1"))
+    expect all_of(ann, "/runs/1") == shown and not has_field(ann, "/runs/1", "rerun_of")
+
+    after_abort = run_again(ann, "/runs/2")
+    expect steps_reach(ann, after_abort, "completed awaiting_approval waiting")
+  })
+}
+
 // ## Crashes and races
 
 // A host counts restarts, so this shows an action or a compensation that took effect twice.
@@ -1739,6 +1754,55 @@ test "a stopped run is undone wherever the server is killed" {
   })
 }
 
+test "of ten reruns at once, one starts a run, and its key gets that run again" {
+  set_time_limit(5m)
+  with_server(() => {
+    (ann, bo, cy) = (on_call(fails_times(:check_health, 3)), engineer("bo"), engineer("cy"))
+    first = give_up_past_gate(ann, bo)
+    (shown, since) = (all_of(ann, first), checkpoint())
+    callers = List.filled_by(10, i => [ann, cy][i % 2].with_header("idempotency-key", "key-{i}"))
+    replies = simulate(only: [], () => tasks.map(callers, by => rerun(by, first)))
+    expect replies.count(reply => is_conflict(reply, "already_rerun")) == 9
+
+    won = replies.find_where(reply => reply.status() == 201) else panic("one starts a run")
+    second = run_again(callers[won], first)
+    expect run_id_of(second) == replies[won].int_at("id") and count_runs(ann) == 2
+    expect is_conflict(rerun(callers[won], second), "key_reused")
+    expect reaches(ann, second, "succeeded") and all_of(ann, first) == shown
+    expect since.log_lines().count(line => line.contains("approval_carried")) == 1
+  })
+}
+
+test "the database refuses a second rerun, even by a statement that's sent straight to it" {
+  with_server(() => {
+    ann = on_call()
+    first = start_run(ann, [gated(step("a"))])
+    expect abort(ann, first).status() == 204 and rerun(ann, first).status() == 201
+    with db.Db = test_db.of_scene() {
+      expect db.execute("update run set rerun_of = 1") fails error.Error {
+        cause: :duplicate(_),
+        ..,
+      }
+    }
+  })
+}
+
+test "whatever fails, a rerun is saved once, with its approvals and its jobs" {
+  set_time_limit(10m)
+  earlier = database.Migrations.steps[..14]
+  test_db.run(main, earlier, settings: admin_settings, inserts: [before_reruns], () => {
+    ann = engineer("ann")
+    (shown, caller) = (all_of(ann, "/runs/1"), ann.with_header("idempotency-key", "tonight"))
+    asked = simulate(() => rerun(caller, "/runs/1"))
+
+    // The request may have been cut off, so it's sent again with the same key.
+    second = run_again(caller, "/runs/1")
+    if asked.end is :status(201) { expect asked.int_at("id") == run_id_of(second) }
+    expect_carried_through(ann, "/runs/1", second)
+    expect count_runs(ann) == 3 and all_of(ann, "/runs/1") == shown
+  })
+}
+
 // Expects that the approval of a run's only step was saved with its event and its job, or not at
 // all, and that one which was acknowledged was saved.
 fn finish_approval(root: TestClient, run: Str, name: Name, reply: Reply) {
@@ -1835,6 +1899,18 @@ test "nothing happens unless the run, its record and its jobs can all be saved" 
     expect reaches(ann, run, "succeeded")
     expect_true_record(ann, run, steps)
     expect steps_with(events_of(ann, run), :action_began).sorted() == ["a", "b", "c"]
+  })
+}
+
+test "a rerun that can't be saved whole logs nothing, and can be asked for again" {
+  with_server(() => {
+    (ann, bo) = (on_call(fails_times(:check_health, 3)), engineer("bo"))
+    first = give_up_past_gate(ann, bo)
+    since = checkpoint()
+    refusing(each(Written.all), () => { expect rerun(ann, first).status() == 500 })
+
+    expect count_runs(ann) == 1 and not since.was_logged("info: approval_carried")
+    expect_carried_through(ann, first, run_again(ann, first))
   })
 }
 
