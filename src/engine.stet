@@ -357,7 +357,7 @@ pub fn Run.expires_at(self, step: Size) -> Moment? {
   if @lacks_approval(step) and not @is_undoing() { deadline } else { none }
 }
 
-fn Run.overdue_gate(self, now: Moment) -> Size? {
+pub fn Run.overdue_gate(self, now: Moment) -> Size? {
   for step in 0..@progress.size {
     if @expires_at(step) is some(deadline) and deadline <= now { return step }
   }

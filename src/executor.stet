@@ -418,6 +418,9 @@ fn carry_out(edit tx: Tx, work: Work) -> List<Event> {
     if attempt.phase is :action { last Clock.now returned now and not run.has_late_gate(now) }
   }
 
+  // An attempt never ends between a deadline and its expiry, so no give-up gets ahead of that.
+  claim before Run.end(run, _, _, at) { run.is_called_off() or not run.has_late_gate(at) }
+
   claim before save(_, _, _, events) {
     every Run.end(_, _, _, at) returned _ {
       every event in events { event.at == at }
@@ -447,6 +450,10 @@ fn carry_out(edit tx: Tx, work: Work) -> List<Event> {
       // The host changes in the transaction that saves the outcome, so neither happens alone.
       outcome = hosts.perform(edit tx, stored.host_of(attempt.step), run.action_of(attempt))
       ended_at = Clock.now()
+
+      // A deadline passed during the wait for the host's lock. This undoes the host's change, so
+      // that the attempt ends after the expiry.
+      if run.overdue_gate(ended_at) is not none { fail jobs.again_in(0s) }
       (attempt, run.end(attempt, outcome, ended_at), ended_at)
     }
     // The job is early by this server's clock.

@@ -1637,6 +1637,21 @@ test "a request that gets its turn after a deadline is too late, though the expi
   })
 }
 
+// If the give-up were the cause, a rerun would keep the approvals of a run that had been stopped.
+test "an attempt that waits for its host until after a deadline ends after the expiry" {
+  with_server(() => {
+    ann = on_call(`{"delay_ms":1000,"faults":[{"action":"check_health","times":1}]}`)
+    steps = [doomed([]), timed(counted("a"), 2500)]
+    run = start_run(ann, steps)
+    wait(900ms)
+    hold("select from host for update")
+    expect reaches(ann, run, "rolled_back")
+    expect story_of(ann, run)
+      .ends_with("gate_expired a, action_failed check, gave_up check, run_rolled_back")
+    expect_true_record(ann, run, steps)
+  })
+}
+
 test "after an outage, an overdue gate expires before any step ends or is tried again" {
   with_server(() => {
     ann = on_call(`{"faults":[{"action":"restart","times":1}]}`)
