@@ -107,7 +107,7 @@ fn add_run(edit tx: Tx, runbook_id: Int, cast: Cast, run: Run, rerun_of: Int?, n
   claim if succeeds {
     any history.record(_, events) returned _ {
       events.first() == Event { run_id: result, at: now, kind: :run_started, engineer: run.starter }
-        and lists_approvals(events[1..], result, run, now, run.progress.size)
+        and lists_approvals(events[1..], result, run, now)
     }
   }
 
@@ -132,12 +132,10 @@ fn add_run(edit tx: Tx, runbook_id: Int, cast: Cast, run: Run, rerun_of: Int?, n
 
 // An event for each approval that a new run starts with, in the order of its steps.
 fn carried_approvals(run_id: Int, run: Run, at: Moment) -> List<Event> {
-  claim lists_approvals(result, run_id, run, at, run.progress.size)
+  claim lists_approvals(result, run_id, run, at)
 
   var events = List<Event>()
   for i, progress in run.progress {
-    invariant lists_approvals(events, run_id, run, at, i)
-
     if progress.approver is some(engineer) {
       step = run.plan.steps[i].name
       events.push(Event { run_id, at, kind: :approval_carried, step, engineer })
@@ -493,16 +491,14 @@ fn RunRow.event_of(self, attempt: Attempt, kind: history.Kind, at: Moment) -> Ev
 
 // ## What the claims mean
 
-// Whether `events` tell of each approval that the run's first `steps` have, in order, and no more.
-spec fn lists_approvals(events: [Event], run_id: Int, run: Run, at: Moment, steps: Size) -> Bool {
-  steps <= run.progress.size
-    and events.size == count_approvals(run.progress[..steps])
-    and every i in 0..steps {
-      if run.progress[i].approver is some(engineer) {
-        events.get(count_approvals(run.progress[..i]))
-          == Event { run_id, at, kind: :approval_carried, step: run.plan.steps[i].name, engineer }
-      }
+// Whether `events` tell of each approval that the run has, in the order of its steps, and no more.
+spec fn lists_approvals(events: [Event], run_id: Int, run: Run, at: Moment) -> Bool {
+  events.size == count_approvals(run.progress) and every i, progress in run.progress {
+    if progress.approver is some(engineer) {
+      events.get(count_approvals(run.progress[..i]))
+        == Event { run_id, at, kind: :approval_carried, step: run.plan.steps[i].name, engineer }
     }
+  }
 }
 
 spec fn count_approvals(steps: [engine.Progress]) -> Int {
