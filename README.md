@@ -13,6 +13,8 @@ It listens on 127.0.0.1:8080, unless you set `HOST` and `PORT`. `HOSTS` lists th
 
 To upgrade from a build that couldn't stop runs, shut down all of its copies first. One that's still serving would go on with a stopped run, and ignore a gate's timeout. It won't start again on the upgraded database.
 
+A build that can stop runs but not rerun them may go on serving during an upgrade, and carries out reruns like any other runs. But it shows no `rerun_of`, and answers 500 for a page of a record that has a carried approval.
+
 ## A rehearsal
 
 This needs curl and jq. Ann starts a run on a host whose health checks fail, and the admin approves its gate.
@@ -57,6 +59,21 @@ This goes on from the rehearsal:
 A stop works as a give-up does. No step starts or is tried again, an attempt that's under way may end, and then the completed steps are undone, last first. The step whose gate stopped the run is `refused` or `expired`, and others that won't go on are `canceled`. A stopped run can't be resumed.
 
 Only the first cause counts. After it, an abort, an approval or a refusal gets 409 `stopped` or `given_up`, and from a gate's deadline on it gets `stopped`. Aborting a run that has succeeded gets 409 `succeeded`. A run that's `rolling_back` or `rolled_back` has a `cause`, which is the event in its record that began the rollback: `aborted`, `gate_refused`, `gate_expired` or the first `gave_up`.
+
+## Running a run again
+
+Any engineer may rerun a run that's `rolled_back`. That starts a new run of the same runbook on the same hosts, with the caller as its starter, and with the old run's id as its `rerun_of`. Every step starts afresh, and the old run stays as it was. This goes on from the rehearsal:
+
+    api $ann /hosts/web-1 -X PUT --json '{}'
+    api $ann /runs/1/rerun -X POST
+    sleep 1
+    api $ann /runs/3 | jq '{status, rerun_of, approved_by: .steps[1].approved_by}'
+
+- **After a give-up, approvals carry over,** so those gates don't wait again. Straight after `run_started`, the new record has an `approval_carried` event for each, with its `step` and `engineer`.
+- **The caller's own approvals don't,** since nobody approves a run that they started. To keep them all, have someone who gave none of them ask for the rerun.
+- **After a stop, none does.** A gate without a carried approval waits as in any new run, and its timeout counts afresh.
+
+A run is rerun once, and after that gets 409 `already_rerun`. One that isn't `rolled_back` gets 409 `not_rolled_back`. If the rerun is rolled back too, rerun that, and the approvals that were carried to it count like its own.
 
 ## Shutting someone out
 
@@ -110,7 +127,8 @@ All routes but `/login` and `/healthz` need a bearer token. A list has `items`, 
 | `POST /runs/:id/steps/:step/approve` | Approves a gate. Whoever started the run gets 403 |
 | `POST /runs/:id/steps/:step/refuse` | Takes a `reason`, and stops the run. Its errors are those of approving |
 | `POST /runs/:id/abort` | Takes a `reason`, and stops the run |
-| `GET /runs`, `GET /runs/:id` | Lists the runs, with an optional `?status=`, or shows one, with its steps and any `cause` |
+| `POST /runs/:id/rerun` | Starts a rolled-back run afresh, and returns the new run's `id`. It takes an `Idempotency-Key` as `POST /runs` does |
+| `GET /runs`, `GET /runs/:id` | Lists the runs, with an optional `?status=`, or shows one, with its steps and any `cause` or `rerun_of` |
 | `GET /runs/:id/events` | The record of a run, in order |
 
 - **A step** has a `name`, a `host` and an `action`. The `host` is a role, such as `web`, which each run gives to one host. It may also have `needs`, a `compensation`, `is_gated` and `max_attempts`, which is 3 by default. A gated one may have a `gate_timeout_ms`, from 1 to 604,800,000 (a week). On any other step, that gets 422 `timeout_without_gate`.
@@ -125,7 +143,7 @@ All routes but `/login` and `/healthz` need a bearer token. A list has `items`, 
 These are proved of the rules in src/engine.stet, for every runbook and every order of events:
 
 - A step never starts before its prerequisites have completed, or before its gate is approved.
-- Whoever started a run never approves or refuses its gates. Anyone else can do either to one that hasn't been approved, until a step gives up, the run is stopped or one of its gates is overdue. An abort works until then too, unless the run has succeeded.
+- Whoever started a run never approves or refuses its gates, even by a carried approval. Anyone else can do either to one that hasn't been approved, until a step gives up, the run is stopped or one of its gates is overdue. An abort works until then too, unless the run has succeeded.
 - A step gives up just when its last attempt fails. After that, or after a stop, no step starts or is tried again, no gate opens and no other stop counts.
 - A gate's deadline is its timeout after the run reached it, and never moves. A gate only expires from its deadline on, if it wasn't approved and the run isn't being undone. One that waits with a timeout is always due to expire.
 - Only a step that completed is compensated, and only after a give-up or a stop. Its compensation doesn't start until those of all the steps that completed later have succeeded.
@@ -133,6 +151,7 @@ These are proved of the rules in src/engine.stet, for every runbook and every or
 - Until a give-up or a stop, every step that's ready is due to start. A run that's `running` or `rolling_back` always has a task that's due.
 - Beginning an attempt, ending one or approving a gate leaves every other step's attempts and approval as they were, and a stop leaves every step's. A task that's been done is never due again.
 - A run is `rolling_back` or `rolled_back` just when it was stopped or a step has given up, so it never then succeeds. Otherwise it's `awaiting_approval` just when a step waits for nothing but its gate. One that has ended has no task that's due and no gate that can be approved.
+- A rerun can be made of any run that's `rolled_back`, and of no other. It has the same plan, no attempts and fresh timeouts. It has none of the old run's approvals if that was stopped, and otherwise has just those that its own starter didn't give.
 
 These are proved of checking a runbook, in src/plans.stet:
 
@@ -146,9 +165,11 @@ That the route saves the plan, and puts those names in its reply, is only tested
 These are proved of the code that saves a run, in src/executor.stet and the modules around it:
 
 - A run is started with the plan that was looked up for the request's runbook, and with the request's hosts, once those have passed their check. The check itself is only tested.
+- A rerun is made from the state, the runbook and the hosts in a row that the same transaction has locked, and only if a search after that found no other rerun. The search itself is only tested.
+- A new run's record begins with its start, and then has an event for each approval that it starts with, in the order of its steps.
 - A run is only changed from the row that the same transaction has locked.
 - A change that starts a run, or makes a task due, adds that task's job. A job only ends without an error once a transaction has done its task, found that it isn't due, or expired a gate and added a new job for the task if it's still due.
-- No gate is approved or refused, no run is aborted and no step starts if a gate of that run is overdue by the server's clock.
+- No gate is approved or refused, no run is aborted and no step starts if a gate of that run is overdue by the server's clock. No attempt ends between a deadline and its expiry.
 - A host is asked at most once in that transaction, at the end of an attempt that's under way. It's the host and the action that the step names, and the outcome that's saved is the host's.
 - Each start, approval, stop, beginning or end of an attempt, give-up and ending is recorded by the change that makes it, with any engineer, reason or host, and a time read from the clock during that change. The engineer's name is the one that was looked up for the caller.
 - An attempt's outcome is decided once, from the faults in the host's row that the same transaction has locked.
@@ -161,7 +182,8 @@ Those proofs stop at the calls to the database and the job queue: they say what'
 - That a job reaches the queue as it was given, is run at its time, and is retried after a crash or a failure.
 - And so, that a run goes on to its end, and each action and compensation takes effect just once, through crashes, lost replies and races. Those tests compare the record with the spec's rules and with the hosts. The simulations try a sample of the possible faults, and `stet test --for 10m` tries more.
 - That a gate expires soon after its deadline, that just one of several stops that race is saved, and that the `cause` that's shown is the record's first stop or give-up.
+- That just one of several reruns that race is saved, that a repeated key gets the same one, and that the old run and its record stay as they were.
 - That only an admin sees the list of accounts, that it has every account and no secret, and that disabling shuts an engineer out.
 - Who the caller is, which attempts a host's faults fail, what each action does to a host, the waits between attempts, which reasons are accepted, the replies and the log.
 
-Two things are checked at run time. A run or a plan that's read from the database is tested against the rules about its state, such as that it has no cycle. And Postgres refuses to change or delete an event in the record.
+Three things are checked at run time. A run or a plan that's read from the database is tested against the rules about its state, such as that it has no cycle. Postgres refuses to change or delete an event in the record. And it refuses a second rerun of a run.

@@ -126,7 +126,8 @@ pub type Run {
     }
   }
 
-  // The past that those rules go by is never rewritten, and only `approve` opens a gate.
+  // The past that those rules go by is never rewritten, and only `approve` opens a gate that
+  // wasn't open at the start.
   claim every method {
     @plan == old @plan
       and @starter == old @starter
