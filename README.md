@@ -140,18 +140,21 @@ All routes but `/login` and `/healthz` need a bearer token. A list has `items`, 
 
 ## What's proved, and what's tested
 
+A run moves on by *tasks*: beginning an attempt, ending one, or expiring a gate. A task is *due* when the rules call for it, and a saved job carries it out at its time. A gate is *overdue* if its deadline has come without an approval.
+
 These are proved of the rules in src/engine.stet, for every runbook and every order of events:
 
 - A step never starts before its prerequisites have completed, or before its gate is approved.
-- Whoever started a run never approves or refuses its gates, even by a carried approval. Anyone else can do either to one that hasn't been approved, until a step gives up, the run is stopped or one of its gates is overdue. An abort works until then too, unless the run has succeeded.
+- Whoever started a run never approves or refuses its gates, even by a carried approval.
+- Until a step gives up, the run is stopped or a gate is overdue, anyone but its starter can approve or refuse a gate that hasn't been approved. Until then, anyone can abort the run, unless it has succeeded.
 - A step gives up just when its last attempt fails. After that, or after a stop, no step starts or is tried again, no gate opens and no other stop counts.
-- A gate's deadline is its timeout after the run reached it, and never moves. A gate only expires from its deadline on, if it wasn't approved and the run isn't being undone. One that waits with a timeout is always due to expire.
+- A gate's deadline is its timeout after the run reached it, and never moves. A gate only expires if it's overdue and the run isn't being undone. One that waits with a timeout always has a task to expire it. If several are overdue, it isn't proved that the one with the first deadline expires, and today another may (see REVIEWS.md).
 - Only a step that completed is compensated, and only after a give-up or a stop. Its compensation doesn't start until those of all the steps that completed later have succeeded.
 - An action or a compensation that has succeeded is never tried again, and a run isn't `rolled_back` until every compensation that's owed has succeeded.
 - Until a give-up or a stop, every step that's ready is due to start. A run that's `running` or `rolling_back` always has a task that's due.
 - Beginning an attempt, ending one or approving a gate leaves every other step's attempts and approval as they were, and a stop leaves every step's. A task that's been done is never due again.
-- A run is `rolling_back` or `rolled_back` just when it was stopped or a step has given up, so it never then succeeds. Otherwise it's `awaiting_approval` just when a step waits for nothing but its gate. One that has ended has no task that's due and no gate that can be approved.
-- A rerun can be made of any run that's `rolled_back`, and of no other. It has the same plan, no attempts and fresh timeouts. It has none of the old run's approvals if that was stopped, and otherwise has just those that its own starter didn't give.
+- A run is `rolling_back` or `rolled_back` just when it was stopped or a step has given up, and then it never succeeds. Otherwise it's `awaiting_approval` just when a step waits for nothing but its gate. One that has ended has no task that's due and no gate that can be approved.
+- A rerun can be made of any run that's `rolled_back`, and of no other. It has the same plan, no attempts and fresh timeouts. After a stop, it has none of the old run's approvals. After a give-up, it has them all but those that the new starter gave.
 
 These are proved of checking a runbook, in src/plans.stet:
 
@@ -164,26 +167,27 @@ That the route saves the plan, and puts those names in its reply, is only tested
 
 These are proved of the code that saves a run, in src/executor.stet and the modules around it:
 
-- A run is started with the plan that was looked up for the request's runbook, and with the request's hosts, once those have passed their check. The check itself is only tested.
-- A rerun is made from the state, the runbook and the hosts in a row that the same transaction has locked, and only if a search after that found no other rerun. The search itself is only tested.
+- A run is started with the plan that was looked up for the request's runbook, and only once the request's hosts have passed their check. The check itself is only tested, and so is that the run is saved with those hosts and that runbook's id.
+- A rerun is made from the old run's state, runbook and hosts, while that run is locked, and only if a search under that lock found no other rerun. The search itself is only tested.
 - A new run's record begins with its start, and then has an event for each approval that it starts with, in the order of its steps.
 - A run is only changed from the row that the same transaction has locked.
-- A change that starts a run, or makes a task due, adds that task's job. A job only ends without an error once a transaction has done its task, found that it isn't due, or expired a gate and added a new job for the task if it's still due.
-- No gate is approved or refused, no run is aborted and no step starts if a gate of that run is overdue by the server's clock. No attempt ends between a deadline and its expiry.
-- A host is asked at most once in that transaction, at the end of an attempt that's under way. It's the host and the action that the step names, and the outcome that's saved is the host's.
+- A change that starts a run, or makes a task due, adds that task's job. A job only finishes once its task has been done, isn't due, or has been given a new job.
+- No gate is approved or refused, no run is aborted and no step starts if a gate of that run is overdue. No attempt ends between a deadline and its expiry. These go by a time that the change read from the server's clock. Only for an approval is it proved that the clock is read after the wait for a lock, so that the wait counts against the deadline.
+- A host is only asked to act at the end of an attempt, and at most once in that transaction. It's the host and the action that the step names, and the outcome that's saved is the host's.
 - Each start, approval, stop, beginning or end of an attempt, give-up and ending is recorded by the change that makes it, with any engineer, reason or host, and a time read from the clock during that change. The engineer's name is the one that was looked up for the caller.
 - An attempt's outcome is decided once, from the faults in the host's row that the same transaction has locked.
-- An attempt that succeeds applies its action to its host once. A failed one applies nothing, and nor does setting up the host again.
+- An attempt that succeeds applies its action to its host once. A failed one applies nothing, and nothing but an attempt applies an action.
 - Only a request to show a host calls the function that reads its whole state.
 
-Those proofs stop at the calls to the database and the job queue: they say what's passed to them, and not what they then do. So these are only tested:
+The proofs don't cover what the SQL statements say, or what the database and the job queue do. These are only tested:
 
-- That a transaction is saved whole or not at all, that the right rows are read and locked, and that a new run's row holds its state.
+- That a transaction is saved whole or not at all, that the right rows are read and locked, that a new run's row holds its state, and that a run is read back as it was saved.
 - That a job reaches the queue as it was given, is run at its time, and is retried after a crash or a failure.
 - And so, that a run goes on to its end, and each action and compensation takes effect just once, through crashes, lost replies and races. Those tests compare the record with the spec's rules and with the hosts. The simulations try a sample of the possible faults, and `stet test --for 10m` tries more.
+- That a refusal, an abort or the end of an attempt doesn't get ahead of a deadline that passes while it waits for a lock.
 - That a gate expires soon after its deadline, that just one of several stops that race is saved, and that the `cause` that's shown is the record's first stop or give-up.
 - That just one of several reruns that race is saved, that a repeated key gets the same one, and that the old run and its record stay as they were.
 - That only an admin sees the list of accounts, that it has every account and no secret, and that disabling shuts an engineer out.
-- Who the caller is, which attempts a host's faults fail, what each action does to a host, the waits between attempts, which reasons are accepted, the replies and the log.
+- Who the caller is, which attempts a host's faults fail, what each action does to a host, that setting up a host again leaves its state alone, the waits between attempts, which reasons are accepted, the replies and the log.
 
 Three things are checked at run time. A run or a plan that's read from the database is tested against the rules about its state, such as that it has no cycle. Postgres refuses to change or delete an event in the record. And it refuses a second rerun of a run.
