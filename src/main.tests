@@ -1343,6 +1343,43 @@ test "carried approvals are in the steps' order, and stand though never used or 
   })
 }
 
+fn id_of(admin: TestClient, name: Str) -> Text {
+  accounts_page(admin).items.first_where(account => account.name == name)?.id
+    else panic("they're listed")
+}
+
+fn disable(admin: TestClient, name: Str) {
+  expect admin.post("/engineers/{id_of(admin, name)}/disable", "").status() == 204
+}
+
+// Each step's `approved_by`, with "-" for none.
+fn approvers_of(client: TestClient, run: Str) -> List<Text> {
+  json.decode<ShownRun>(client.get(run).body).steps.map(shown => shown.approved_by else "-")
+}
+
+// Ann starts a run on a host that fails its next drains. Bo approves `a`, and Cy `b`.
+fn give_up_before_gates(ann: TestClient, bo: TestClient, cy: TestClient) -> Text {
+  drain = Step { ..step("drain"), action: :drain }
+  run = start_run(ann, [drain, gated(step("a", ["drain"])), gated(step("b", ["drain"]))])
+  expect approve(bo, run, "a").status() == 204 and approve(cy, run, "b").status() == 204
+  expect reaches(ann, run, "rolled_back")
+  run
+}
+
+test "a disabled engineer's approval doesn't carry over, and its gate waits" {
+  with_server(() => {
+    (ann, bo, cy) = (on_call(fails_times(:drain, 3)), engineer("bo"), engineer("cy"))
+    first = give_up_before_gates(ann, bo, cy)
+    disable(signed_in("root"), "bo")
+
+    second = run_again(ann, first)
+    expect approvers_of(ann, second) == ["-", "-", "cy"]
+    expect steps_reach(ann, second, "completed awaiting_approval completed")
+    expect story_of(ann, second).starts_with("run_started ann, approval_carried b cy, action_began")
+    expect approvers_of(ann, first) == ["-", "bo", "cy"]
+  })
+}
+
 const before_reruns: Sql = embed "../test/before_reruns.sql"
 
 test "runs that were saved before there were reruns are rerun" {
