@@ -1380,6 +1380,48 @@ test "a disabled engineer's approval doesn't carry over, and its gate waits" {
   })
 }
 
+test "a rerun starts with just the approvals of others who aren't disabled, whatever came before" {
+  set_time_limit(5m)
+  with_server(() => {
+    names: [Str] = ["bo", "Cy Ünal", "di@example.com", "ed", "flo", "gus", "root"]
+    ann = on_call(`{"delay_ms":3000,"faults":[{"action":"check_health"}]}`)
+    root = admin_of(names[..6])
+    clients = names.map(name => signed_in(name))
+    gates = List.filled_by(5, i => gated(step("g{i}", ["check"])))
+    var run = start_run(ann, [doomed([])] + gates), starter = "ann"
+    var expected: List<Text> = List.filled(6, "-"), disabled = Set<Text>()
+    var rng = random.new(each(1, 2, 3))
+    for _ in 0..6 {
+      for i, gate in gates {
+        by = rng.below(names.size)
+        if expected[i + 1] == "-" and names[by] != starter and not disabled.has(names[by]) {
+          expect approve(clients[by], run, gate.name).status() == 204
+          expected[i + 1] = names[by]
+        }
+      }
+
+      // The run keeps what it has.
+      chosen = names[rng.below(6)]
+      disable(root, chosen)
+      disabled.add(chosen)
+      wait(3s)
+      expect reaches(ann, run, "rolled_back") and approvers_of(ann, run) == expected
+
+      var by = rng.below(names.size)
+      while disabled.has(names[by]) { by += 1 }
+      run = run_again(clients[by], run)
+      starter = names[by]
+      for edit name in expected {
+        if name == starter or disabled.has(name) { name = "-" }
+      }
+
+      expect approvers_of(ann, run) == expected
+      carried = events_of(ann, run).filter(event => event.kind == :approval_carried)
+      expect carried.filter_map(event => event.engineer) == expected.filter(name => name != "-")
+    }
+  })
+}
+
 const before_reruns: Sql = embed "../test/before_reruns.sql"
 
 test "runs that were saved before there were reruns are rerun" {
@@ -1822,6 +1864,37 @@ test "of ten reruns at once, one starts a run, and its key gets that run again" 
     expect is_conflict(rerun(callers[won], second), "key_reused")
     expect reaches(ann, second, "succeeded") and all_of(ann, first) == shown
     expect since.log_lines().count(line => line.contains("approval_carried")) == 1
+  })
+}
+
+// What a rerun may have to wait for, from first to last.
+type Wait = for_old_run | for_new_run | for_record
+
+// The admin takes Bo's being shut out as settled once they have the reply.
+test "no rerun appears with an approval once its giver has been disabled, wherever it's held up" {
+  set_time_limit(5m)
+  with_server(() => {
+    (ann, bo, cy) = (on_call(fails_times(:drain, 3)), engineer("bo"), engineer("cy"))
+    (root, first) = (signed_in("root"), give_up_before_gates(ann, bo, cy))
+    held_up = each(Wait.all)
+    (_, second, runs_by_then) = tasks.all(
+      () => hold(match held_up {
+        :for_old_run => "select from run for update"
+        :for_new_run => "select from runbook for update"
+        :for_record => "lock table run_event in share mode"
+      }),
+      () => {
+        wait(200ms)
+        run_again(ann, first)
+      },
+      () => {
+        wait(1s)
+        disable(root, "bo")
+        count_runs(root)
+      },
+    )
+
+    expect approvers_of(ann, second) == ["-", if runs_by_then == 2 { "bo" } else { "-" }, "cy"]
   })
 }
 
