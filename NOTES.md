@@ -1,12 +1,5 @@
 # Notes
 
-## Open question
-- May an engineer rerun a run and keep the approvals that they gave it themselves? The ticket says
-  that any engineer may rerun, and that approvals carry over. But the caller is the new run's
-  starter, and SPEC.md says that a starter can't approve their run's gates (rule 3). So the rerun
-  starts, and other people's approvals carry over, but the caller's own don't: those gates wait for
-  someone else. To keep every approval, have someone who gave none of them ask for the rerun.
-
 ## What must always hold
 1. A runbook whose prerequisites form a cycle is never saved, and the error names the cycle's steps.
 2. A step never starts before all its prerequisites have completed.
@@ -25,6 +18,7 @@
     An abort and an answer to any gate get `stopped`, no step starts, and the expiry is the cause.
 13. A run is rerun at most once, even when requests race.
 14. A rerun changes neither the old run's steps nor its record.
+15. No rerun starts with the approval of an engineer who's disabled, even when requests race.
 
 ## Other rules
 - Every engineer can see and use every host, runbook and run.
@@ -73,6 +67,8 @@
 - Only a run that's `rolled_back` can be rerun. The rerun has the same runbook and hosts, and every
   step starts afresh. Approvals carry over if the cause is a give-up, and none does after a stop,
   even if a step gave up later.
+- The caller's own approvals are left behind in a rerun, since they're its starter. So are those of
+  anyone who's disabled when it starts. Those gates wait as in any new run.
 - An approval carries over however old it is, and even if the old run never reached its gate. A gate
   that's open in this way never expires, and can't be refused, but the run can be aborted.
 - A rerun only takes approvals from the run just before it. One that was left behind doesn't come
@@ -81,8 +77,7 @@
   in the record of the run that it was given to.
 - The old run's starter may approve the gates of a rerun that someone else started.
 - A request that's turned down records nothing.
-- An approval stands, and is carried over, and a run goes on, even if the engineer's account is then
-  disabled.
+- A run goes on, and keeps the approvals that it has, even if an engineer's account is then disabled.
 - Runs may share a host, and don't wait for each other.
 - A host may have any number of settings and processes. One that's too large to show, at over about
   100 MB, can still be set up and used.

@@ -71,6 +71,7 @@ Any engineer may rerun a run that's `rolled_back`. That starts a new run of the 
 
 - **After a give-up, approvals carry over,** so those gates don't wait again. Straight after `run_started`, the new record has an `approval_carried` event for each, with its `step` and `engineer`.
 - **The caller's own approvals don't,** since nobody approves a run that they started. To keep them all, have someone who gave none of them ask for the rerun.
+- **Nor do those of an engineer who's disabled** when the rerun starts. An approval that's left behind doesn't come back in a later rerun.
 - **After a stop, none does.** A gate without a carried approval waits as in any new run, and its timeout counts afresh.
 
 A run is rerun once, and after that gets 409 `already_rerun`. One that isn't `rolled_back` gets 409 `not_rolled_back`. If the rerun is rolled back too, rerun that, and the approvals that were carried to it count like its own.
@@ -98,7 +99,7 @@ Disable the right one by its id:
 
     api $root /engineers/m0668a13e0df416fd818211fb0691e9a4/disable -X POST
 
-Ann's tokens stop working at once, and she can't log in. She stays in the list, with `disabled` true. Her approvals stand, and her runs go on.
+Ann's tokens stop working at once, and she can't log in. She stays in the list, with `disabled` true. Her runs go on, and a run that has her approval keeps it, so abort any that shouldn't. No rerun gets her approvals.
 
 ## Limits
 

@@ -3,6 +3,7 @@
 import backoff
 import error
 import json { Json }
+import sql
 import system
 import server/account
 import server/auth
@@ -11,6 +12,7 @@ import server/http { Anyone, NoLimit, Request, Response, SignedIn, Staff }
 import server/members
 import server/members_sql
 import server/owned
+import server/tables
 import server/verbs { Verbs }
 
 const accounts = members_sql.Accounts {}
@@ -97,4 +99,42 @@ fn list(_: Staff<Text>, paging: owned.Wanted<100>) -> Page<Listed> {
 
 fn disable(admin: Staff<Text>, edit tx: Tx, id: Str) {
   members.disable(edit tx, id, members.as_staff(admin), accounts)
+  tx.execute("select pg_advisory_xact_lock({disablings_lock})")
+  tx.execute("""
+    insert into {Disablings.rows()} (name)
+    values ((select name from {members_sql.member_names()} member where id = {id}))
+    """)
+}
+
+// ## Who's disabled
+// The library only tells that outside a transaction. So a change that depends on it takes a survey
+// first, and then catches up from this table. It has a row for each time that an account was
+// disabled, which is added under the lock, so that the ids are committed in order.
+type Disablings {}
+Disablings is tables.Shared { name = "disabling" }
+
+const disablings_lock: Sql = "hashtext(current_schema() || '.disabling')"
+
+// Who was disabled, at some time after this row was the table's last.
+pub type Survey { disabled: List<Text>, last_disabling: Int }
+
+pub fn survey() -> Survey {
+  last_disabling = db.one<Int>("select id from {Disablings.rows()} order by id desc limit 1") else 0
+  var disabled = List<Text>(), after = ""
+  loop {
+    page = members_sql.list(after, 1_000)
+    for member in page.items {
+      if member.disabled { disabled.push(member.name) }
+    }
+
+    after = page.next else return Survey { disabled, last_disabling }
+  }
+}
+
+// The names of all who were disabled at the survey, or have been since. Nobody else can be disabled
+// until `tx` ends.
+pub fn hold_disabled(edit tx: Tx, earlier: Survey) -> Set<Text> {
+  _ = tx.one<Bool>("select true from pg_advisory_xact_lock_shared({disablings_lock})")
+  since = tx.all<Text>("select name from {Disablings.rows()} where id > {earlier.last_disabling}")
+  Set.of(earlier.disabled + since)
 }

@@ -110,5 +110,9 @@ pub Migrations is db.Schema {
         where rerun_of is not null
         """,
     ),
+    db.step(
+      "create_disabling",
+      "create table disabling (id bigserial primary key, name text not null)",
+    ),
   ]
 }

@@ -194,8 +194,9 @@ pub fn Run.new(take plan: Plan, starter: Str, now: Moment) -> Run {
 }
 
 // A new run of the same plan, which keeps this one's approvals unless it was stopped. Those that
-// `starter` gave are left behind, since nobody approves a run that they started.
-pub fn Run.rerun(self, starter: Str, now: Moment) -> Run {
+// `starter` gave are left behind, since nobody approves a run that they started. So are those of
+// the engineers in `disabled`, whose accounts may have been stolen.
+pub fn Run.rerun(self, starter: Str, disabled: Set<Text>, now: Moment) -> Run {
   claim if @status() is :rolled_back { succeeds } else { fails :not_rolled_back }
   claim if succeeds {
     result.plan == @plan and result.starter == starter and result.stop is none
@@ -203,8 +204,9 @@ pub fn Run.rerun(self, starter: Str, now: Moment) -> Run {
 
   claim if succeeds {
     every step, progress in result.progress {
+      is_disabled = @progress[step].approver is some(name) and disabled.has(name)
       progress == Progress { approver: progress.approver }
-        and if @stop is not none or @progress[step].approver == starter {
+        and if @stop is not none or @progress[step].approver == starter or is_disabled {
           progress.approver is none
         } else {
           progress.approver == @progress[step].approver
@@ -220,7 +222,8 @@ pub fn Run.rerun(self, starter: Str, now: Moment) -> Run {
 
   if @status() is not :rolled_back { fail Refusal.not_rolled_back }
   progress = @progress.map(was => {
-    is_carried = @stop is none and was.approver != starter
+    is_carried =
+      @stop is none and was.approver is some(name) and name != starter and not disabled.has(name)
     Progress { approver: if is_carried { was.approver } else { none } }
   })
 

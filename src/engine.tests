@@ -193,13 +193,24 @@ test "a rerun keeps others' approvals after a give-up, and none after a stop tha
   run.begin(attempt(0, 2))
   is_stopped = each(false, true)
   if is_stopped { run.refuse(3, "bo", noon) }
-  expect run.rerun("cy", noon) fails :not_rolled_back
+  expect run.rerun("cy", Set(), noon) fails :not_rolled_back
   expect run.end(attempt(0, 2), :failed, noon) == :gave_up
 
-  next = run.rerun("cy", noon + 1h)
+  next = run.rerun("cy", Set(), noon + 1h)
   expect next.progress[1] == Progress { approver: if is_stopped { none } else { "bo" } }
   for at in [0, 2, 3] { expect next.progress[at] == Progress {} }
   expect (next.expires_at(1) is not none) == is_stopped and next.expires_at(2) == noon + 1h + 5s
+}
+
+test "a gate whose approver is disabled waits in a rerun, and its timeout counts afresh" {
+  var run = start([step("bad"), timed(step("a")), timed(step("b"))])
+  run.approve(1, "bo", noon)
+  run.approve(2, "cy", noon)
+  for number in 1..=2 { run.make(attempt(0, number), :failed) }
+
+  next = run.rerun("ann", Set.of([Text("bo")]), noon + 1h)
+  expect next.progress[1].approver is none and next.expires_at(1) == noon + 1h + 5s
+  expect next.progress[2].approver == "cy" and next.expires_at(2) is none
 }
 
 // ## Any runbook, in any order

@@ -8,6 +8,7 @@ import server/jobs
 import server/jobs_sql { Queue }
 import server/row
 import server/tables
+import ./accounts
 import ./engine { Attempt, Phase, Run, Stage, Status, Task }
 import ./history { Event }
 import ./hosts
@@ -63,7 +64,7 @@ pub fn start(edit tx: Tx, runbook_id: Int, take plan: Plan, cast: Cast, starter:
 }
 
 // Returns the new run's id.
-pub fn rerun(edit tx: Tx, run_id: Int, starter: Str) -> Int {
+pub fn rerun(edit tx: Tx, run_id: Int, starter: Str, survey: accounts.Survey) -> Int {
   // The new run is made from the old one's locked row, once that's been found to have no rerun.
   claim if succeeds { add_run returned result }
   claim before has_rerun(_, asked) {
@@ -78,12 +79,22 @@ pub fn rerun(edit tx: Tx, run_id: Int, starter: Str) -> Int {
       and last Tx.find_for_update<RunRow> returned some(locked)
       and runbook_id == locked.runbook_id
       and identical(cast, locked.hosts.value)
-      and any Run.rerun(earlier, by, began) returned made {
+      and any Run.rerun(earlier, by, left_out, began) returned made {
         identical(earlier, locked.state.value)
           and by == starter
+          and last accounts.hold_disabled returned disabled
+          and identical(left_out, disabled)
           and began == at
           and identical(made, run)
       }
+  }
+
+  // It has no approval from anyone who was found to be disabled, after the wait for the old run.
+  claim before accounts.hold_disabled { Tx.find_for_update<RunRow> returned _ }
+  claim before add_run(_, _, _, run, _, _) {
+    last accounts.hold_disabled returned disabled and every progress in run.progress {
+      if progress.approver is some(name) { not disabled.has(name) }
+    }
   }
 
   // The old run isn't changed. Its lock makes those who would rerun it take turns.
@@ -92,8 +103,9 @@ pub fn rerun(edit tx: Tx, run_id: Int, starter: Str) -> Int {
     fail error.conflict("that run has been rerun", code: "already_rerun")
   }
 
+  disabled = accounts.hold_disabled(edit tx, survey)
   now = Clock.now()
-  run = stored.state.value.rerun(starter, now) catch refusal { fail error_for(refusal) }
+  run = stored.state.value.rerun(starter, disabled, now) catch refusal { fail error_for(refusal) }
   add_run(edit tx, stored.runbook_id, stored.hosts.value, run, run_id, now)
 }
 

@@ -1319,7 +1319,7 @@ test "whoever reruns a run loses the approvals that they gave it, and can't give
   })
 }
 
-test "carried approvals are in the steps' order, and stand though never used or their giver is gone" {
+test "carried approvals are in the steps' order, and stand though never used or their giver then goes" {
   with_server(() => {
     (ann, root) = (
       on_call(`{"delay_ms":3000,"faults":[{"action":"check_health","times":1}]}`),
@@ -1331,9 +1331,9 @@ test "carried approvals are in the steps' order, and stand though never used or 
     expect approve(root, first, "y").status() == 204
     expect approve(signed_in("bo"), first, "z").status() == 204
     expect reaches(ann, first, "rolled_back")
-    expect root.post("/engineers/{id}/disable", "").status() == 204
 
     second = run_again(ann, first)
+    expect root.post("/engineers/{id}/disable", "").status() == 204
     expect is_conflict(refuse(root, second, "z"), "already_approved")
     expect consistently(8s, () => not has_field(ann, second, "expires_at"))
     expect reaches(ann, second, "succeeded")
