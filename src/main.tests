@@ -1069,6 +1069,12 @@ fn time_of(client: TestClient, run: Str, kind: history.Kind) -> Moment {
   events_of(client, run).first_where(event => event.kind == kind)?.at else panic("it's on record")
 }
 
+fn go_down_for(outage: Duration) {
+  kill()
+  wait(outage)
+  start([])
+}
+
 test "a gate expires if nobody answers, counting from when its prerequisite completed" {
   with_server(() => {
     (ann, since) = (on_call(`{"delay_ms":3000}`), checkpoint())
@@ -1134,6 +1140,34 @@ test "a gate with no prerequisite may wait a week from the start, and one with n
     wait(7s)
     expect story_of(later, run) == "run_started ann, gate_expired a, run_rolled_back"
     expect step_statuses(later, patient) == "awaiting_approval"
+  })
+}
+
+test "of two gates whose time is up, the one with the first deadline expires, or in a tie the first" {
+  with_server(() => {
+    ann = on_call()
+    (slow_ms, quick_ms, outage, cause, statuses) = each(
+      (4000, 2000, true, "quick", "canceled expired"),
+      (1001, 1000, false, "quick", "canceled expired"),
+      (1000, 1000, false, "slow", "expired canceled"),
+    )
+    run = start_run(ann, [timed(step("slow"), slow_ms), timed(step("quick"), quick_ms)])
+    if outage { go_down_for(5s) }
+    expect reaches(ann, run, "rolled_back")
+    expect expect_cause(ann, run, :gate_expired).step == cause
+    expect step_statuses(ann, run) == statuses
+  })
+}
+
+test "the first deadline may be that of the longer timeout" {
+  with_server(() => {
+    ann = on_call(`{"delay_ms":2000}`)
+    drain = Step { ..step("drain"), action: :drain }
+    run = start_run(ann, [drain, timed(step("late", ["drain"]), 4000), timed(step("early"), 5000)])
+    wait(3500ms)
+    go_down_for(5s)
+    expect reaches(ann, run, "rolled_back")
+    expect expect_cause(ann, run, :gate_expired).step == "early"
   })
 }
 
