@@ -174,6 +174,17 @@ pub spec fn Run.has_late_gate(self, now: Moment) -> Bool {
   any step in 0..@progress.size { @is_late(step, now) }
 }
 
+// Whether no other unapproved gate has an earlier deadline, or the same one and an earlier place.
+pub spec fn Run.has_first_deadline(self, step: Size) -> Bool {
+  @deadlines.get(step) is some(deadline) and every other, progress in @progress {
+    if @plan.steps[other].is_gated
+        and progress.approver is none
+        and @deadlines.get(other) is some(rival) {
+      deadline < rival or (deadline == rival and step <= other)
+    }
+  }
+}
+
 // Whether this step's deadline is its timeout after `start`.
 spec fn Run.counts_from(self, step: Size, start: Moment) -> Bool {
   @plan.steps.get(step)?.gate_timeout_ms is some(ms)
@@ -491,6 +502,7 @@ pub fn Run.expire(edit self, now: Moment) -> Size? {
   claim (result is not none) == ((old self).has_late_gate(now) and not (old self).is_called_off())
   claim if result is some(step) {
     (old self).is_late(step, now)
+      and (old self).has_first_deadline(step)
       and @stop == :expired(step)
       and @progress == old @progress
       and @completed == old @completed

@@ -527,12 +527,13 @@ spec fn is_in_time(stored: RunRow, at: Moment) -> Bool {
   last Clock.now returned at and not stored.state.value.has_late_gate(at)
 }
 
-// Whether a gate whose time was up has stopped the run, and `events` say so and no more.
+// Whether the gate whose time was up first has stopped the run, and `events` say so and no more.
 spec fn tells_of_expiry(events: [Event], stored: RunRow, run: Run) -> Bool {
   run.stop is some(:expired(step))
     and stops(stored.state.value, run, :expired(step))
     and events is [event]
     and stored.state.value.is_late(step, event.at)
+    and stored.state.value.has_first_deadline(step)
     and event == Event {
       run_id: stored.id,
       at: event.at,
