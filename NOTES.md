@@ -19,6 +19,7 @@
 13. A run is rerun at most once, even when requests race.
 14. A rerun changes neither the old run's steps nor its record.
 15. No rerun starts with the approval of an engineer who's disabled, even when requests race.
+16. A gate never expires if another of its run's unapproved gates had an earlier deadline.
 
 ## Other rules
 - Every engineer can see and use every host, runbook and run.
@@ -58,6 +59,7 @@
   spaces and joiners. A bad reason gets 400, whatever the state of the run.
 - A gate with no timeout waits for good. One that was approved in time, or whose run is already
   being undone, never expires.
+- Of gates with the same deadline, the one that expires is the first that the run shows.
 - A deadline goes by the clock of the server that handles each change. An answer counts when it gets
   its turn at the run, and not when it was sent.
 - If a server dies just as it expires a gate, the expiry may be recorded about 20 seconds late. The

@@ -47,7 +47,7 @@ There are three ways to stop a run:
 
 - **Abort it.** Any engineer may, including its starter.
 - **Refuse a gate.** Whoever could approve a gate may refuse it, even before the run reaches it.
-- **Let a gate expire.** Give its step a `gate_timeout_ms`. That counts from when the step's last prerequisite completed, or from the run's start if it has none, and goes on while the server is down. While the step waits, the run shows its `expires_at`.
+- **Let a gate expire.** Give its step a `gate_timeout_ms`. That counts from when the step's last prerequisite completed, or from the run's start if it has none, and goes on while the server is down. While the step waits, the run shows its `expires_at`. If the time of several gates is up, the one with the earliest deadline expires.
 
 This goes on from the rehearsal:
 
@@ -149,7 +149,7 @@ These are proved of the rules in src/engine.stet, for every runbook and every or
 - Whoever started a run never approves or refuses its gates, even by a carried approval.
 - Until a step gives up, the run is stopped or a gate is overdue, anyone but its starter can approve or refuse a gate that hasn't been approved. Until then, anyone can abort the run, unless it has succeeded.
 - A step gives up just when its last attempt fails. After that, or after a stop, no step starts or is tried again, no gate opens and no other stop counts.
-- A gate's deadline is its timeout after the run reached it, and never moves. A gate only expires if it's overdue and the run isn't being undone. One that waits with a timeout always has a task to expire it. If several are overdue, it isn't proved that the one with the first deadline expires, and today another may (see REVIEWS.md).
+- A gate's deadline is its timeout after the run reached it, and never moves. A gate only expires if it's overdue and the run isn't being undone. One that waits with a timeout always has a task to expire it. If several are overdue, the one with the earliest deadline expires, or in a tie the first in the run's order.
 - Only a step that completed is compensated, and only after a give-up or a stop. Its compensation doesn't start until those of all the steps that completed later have succeeded.
 - An action or a compensation that has succeeded is never tried again, and a run isn't `rolled_back` until every compensation that's owed has succeeded.
 - Until a give-up or a stop, every step that's ready is due to start. A run that's `running` or `rolling_back` always has a task that's due.

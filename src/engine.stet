@@ -372,12 +372,30 @@ pub fn Run.expires_at(self, step: Size) -> Moment? {
   if @lacks_approval(step) and not @is_undoing() { deadline } else { none }
 }
 
+// The gate whose time was up first. In a tie, it's the first in the plan.
 pub fn Run.overdue_gate(self, now: Moment) -> Size? {
+  claim (result is not none) == (@has_late_gate(now) and not @is_called_off())
+  claim if result is some(step) { @is_late(step, now) and @has_first_deadline(step) }
+
+  var first: Deadline? = none
   for step in 0..@progress.size {
-    if @expires_at(step) is some(deadline) and deadline <= now { return step }
+    invariant if first is some(found) {
+      found.step < step and @expires_at(found.step) == found.at and found.at <= now
+    }
+
+    invariant every other in 0..step {
+      if @expires_at(other) is some(at) and at <= now {
+        first is some(found) and (found.at < at or (found.at == at and found.step <= other))
+      }
+    }
+
+    if @expires_at(step) is some(at) and at <= now {
+      if first is some(earlier) and earlier.at <= at { continue }
+      first = Deadline { step, at }
+    }
   }
 
-  none
+  first?.step
 }
 
 fn Run.has_given_up(self) -> Bool { @progress.any(progress => progress.action.stage is :gave_up) }
