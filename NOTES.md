@@ -20,6 +20,7 @@
 14. A rerun changes neither the old run's steps nor its record.
 15. No rerun starts with the approval of an engineer who's disabled, even when requests race.
 16. A gate never expires if another of its run's unapproved gates had an earlier deadline.
+17. No delay or wait is ever cut short.
 
 ## Other rules
 - Every engineer can see and use every host, runbook and run.

@@ -13,7 +13,7 @@ It listens on 127.0.0.1:8080, unless you set `HOST` and `PORT`. `HOSTS` lists th
 
 To upgrade from a build that couldn't stop runs, shut down all of its copies first. One that's still serving would go on with a stopped run, and ignore a gate's timeout. It won't start again on the upgraded database.
 
-A build that can stop runs but not rerun them may go on serving during an upgrade, and carries out reruns like any other runs. But it shows no `rerun_of`, and answers 500 for a page of a record that has a carried approval.
+Any later build may go on serving beside this one during an upgrade, though it won't start again either. Until it's shut down, it may still carry a disabled engineer's approval over, or blame the wrong gate. One that can't rerun runs carries out reruns like any other runs. But it shows no `rerun_of`, and answers 500 for a page of a record that has a carried approval.
 
 ## A rehearsal
 
@@ -75,6 +75,16 @@ Any engineer may rerun a run that's `rolled_back`. That starts a new run of the 
 - **After a stop, none does.** A gate without a carried approval waits as in any new run, and its timeout counts afresh.
 
 A run is rerun once, and after that gets 409 `already_rerun`. One that isn't `rolled_back` gets 409 `not_rolled_back`. If the rerun is rolled back too, rerun that, and the approvals that were carried to it count like its own.
+
+## How exact the times are
+
+A host's delay, a wait between attempts and a gate's timeout are never cut short, going by the clock of the server that ends them. On a server with nothing else to do, each runs over by at most 50 ms, and usually by less than 10. A server that's only waiting asks the database for work twice a second, and is otherwise idle.
+
+They run over by more in these cases:
+
+- **The server is busy.** A run makes one change at a time, and each takes a few milliseconds, or about 15 in the largest runbook. So attempts that end together queue up. With 50 steps side by side, we've seen a delay run over by 100 ms, and with 500 by half a second.
+- **The server or the database was down.** A time that passed during an outage, or comes in the second after it, may be met half a second after that, and later after a long outage of the database. If a server dies in the middle of a change, that change is about 20 seconds late.
+- **The database's clock is behind the server's** by more than half a second.
 
 ## Shutting someone out
 

@@ -110,9 +110,10 @@ pub Migrations is db.Schema {
         where rerun_of is not null
         """,
     ),
+    // An older build wouldn't run timed jobs, so runs would stand still if it served alone.
     db.step(
       "create_disabling",
       "create table disabling (id bigserial primary key, name text not null)",
-    ),
+    ).block_rollback(),
   ]
 }

@@ -317,6 +317,23 @@ Tasks is Queue<Text> {
   Value = Work
 }
 
+// Work that waits for a time. It has a queue of its own, so that an older build that's still
+// serving leaves it alone.
+data TimedWork { work: Work, at: Moment }
+TimedWork is Json { is_saved = true }
+
+type TimedTasks {}
+
+TimedTasks is Queue<Text> {
+  name = "timed_tasks"
+  Value = TimedWork
+}
+
+// A queue only looks for jobs whose time has come twice a second, but it's punctual with one that
+// has asked to come again. So timed work first comes this much early, and then asks for its exact
+// time.
+const head_start = 1s
+
 spec fn has_added_job(run_id: Int, task: Task) -> Bool {
   any add_job(_, work, _) returned _ { work == Work { run_id, task } }
 }
@@ -341,7 +358,11 @@ fn time_after(wait: Duration) -> Moment? {
 fn add_job(edit tx: Tx, work: Work, at: Moment?) {
   claim if succeeds { Queue.add returned _ }
 
-  Tasks {}.add(edit tx, "{work.run_id}", work, at)
+  owner = "{work.run_id}"
+  match at {
+    some(time) => TimedTasks {}.add(edit tx, owner, TimedWork { work, at: time }, time - head_start)
+    none => Tasks {}.add(edit tx, owner, work)
+  }
 }
 
 // A host's failure is an outcome, and the job that meets it is done. A job itself only fails if
@@ -355,6 +376,26 @@ const job_options = jobs.Options {
 
 pub fn run_jobs() {
   Tasks {}.run_calls(:exact, (_: Text, job: jobs.Job<Work>) => do_work(job.value), job_options)
+}
+
+pub fn run_timed_jobs() {
+  TimedTasks {}.run_calls(
+    :exact,
+    (_: Text, job: jobs.Job<TimedWork>) => do_on_time(job.value),
+    job_options,
+  )
+}
+
+fn do_on_time(timed: TimedWork) {
+  // The work is never done early, and its job is kept until it's been done.
+  claim if succeeds { do_work returned _ }
+  claim before do_work(work) {
+    work == timed.work and last Clock.now returned now and timed.at <= now
+  }
+
+  now = Clock.now()
+  if now < timed.at { fail jobs.again_in(timed.at - now) }
+  do_work(timed.work)
 }
 
 fn do_work(work: Work) {

@@ -54,6 +54,7 @@ fn add_routes(edit router: http.Router<Text>) {
   runbooks.add_routes(edit router)
   runs.add_routes(edit router)
   router.background(executor.run_jobs)
+  router.background(executor.run_timed_jobs)
   router.health("/healthz", () => true)
 }
 

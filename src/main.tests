@@ -805,8 +805,7 @@ test "a compensation that fails is retried until its host is mended" {
   })
 }
 
-// The whole seconds from each event of the kind `failed` to the next one. A job starts up to a
-// second after its time.
+// The whole seconds from each event of the kind `failed` to the next one.
 fn waits_after(events: [history.Event], failed: history.Kind) -> List<Int> {
   var waits = List<Int>()
   for i, event in events {
