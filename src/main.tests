@@ -2236,6 +2236,20 @@ test "runs that meet a host's fault at the same time each use up one of its fail
   })
 }
 
+fn health() -> Int { anonymous().get("/healthz").status() }
+
+test "the health check fails while the database is down" {
+  with_server(() => {
+    expect health() == 200
+    set_peer("sql", :down)
+    wait(5s)
+    expect health() == 503
+    set_peer("sql", :ok)
+    wait(5s)
+    expect health() == 200
+  })
+}
+
 test "a stranger can neither see nor do anything" {
   with_server(() => {
     run = start_run(on_call(), [gated(step("a"))])
