@@ -124,6 +124,7 @@ All routes but `/login` and `/healthz` need a bearer token. A list has `items`, 
 
 | Route | What it does |
 |-|-|
+| `GET /healthz` | Gets 200 while the database answers a query within two seconds, and otherwise 503. It shows the database's loss or return within five seconds |
 | `POST /login` | Takes `name` and `password`, and returns a `token` |
 | `POST /logout` | Ends the session |
 | `POST /password` | Takes `old_password` and `password`, and returns a new `token` |

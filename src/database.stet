@@ -1,10 +1,16 @@
-// The tables.
+// The tables, and whether they can be reached.
+import tasks
 import server/db
 import server/db_rules
 import server/idempotency_sql
 import server/jobs_sql
 import server/members_sql
 import server/session_sql
+
+// A database that has gone silent would otherwise be waited for as long as a request may take.
+pub fn is_answering() -> Bool {
+  tasks.limit_waits(2s, () => db.one<Bool>("select true") == true) catch _ { false }
+}
 
 pub type Migrations {}
 

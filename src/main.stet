@@ -55,7 +55,7 @@ fn add_routes(edit router: http.Router<Text>) {
   runs.add_routes(edit router)
   router.background(executor.run_jobs)
   router.background(executor.run_timed_jobs)
-  router.health("/healthz", () => true)
+  router.health("/healthz", database.is_answering)
 }
 
 pub fn main() {
