@@ -1385,6 +1385,10 @@ fn disable(admin: TestClient, name: Str) {
   expect admin.post("/engineers/{id_of(admin, name)}/disable", "").status() == 204
 }
 
+fn enable(admin: TestClient, name: Str) {
+  expect admin.post("/engineers/{id_of(admin, name)}/enable", "").status() == 204
+}
+
 // Each step's `approved_by`, with "-" for none.
 fn approvers_of(client: TestClient, run: Str) -> List<Text> {
   json.decode<ShownRun>(client.get(run).body).steps.map(shown => shown.approved_by else "-")
@@ -1410,6 +1414,57 @@ test "a disabled engineer's approval doesn't carry over, and its gate waits" {
     expect steps_reach(ann, second, "completed awaiting_approval completed")
     expect story_of(ann, second).starts_with("run_started ann, approval_carried b cy, action_began")
     expect approvers_of(ann, first) == ["-", "bo", "cy"]
+  })
+}
+
+test "an admin enables an engineer, who logs in afresh and approves the gate that waited" {
+  with_server(() => {
+    (ann, bo, cy) = (on_call(fails_times(:drain, 3)), engineer("bo"), engineer("cy"))
+    (root, first) = (signed_in("root"), give_up_before_gates(ann, bo, cy))
+    listed = accounts_page(root)
+    disable(root, "bo")
+    second = run_again(ann, first)
+
+    path = "/engineers/{id_of(root, "bo")}/enable"
+    expect ann.post(path, "").status() == 403 and anonymous().post(path, "").status() == 401
+    expect log_in("bo", "a long phrase of bo").status() == 403
+    for unknown in ["bo", "m{"0".repeat(32)}"] {
+      expect root.post("/engineers/{unknown}/enable", "").status() == 404
+    }
+
+    for _ in 0..2 { expect root.post(path, "").status() == 204 }
+    expect accounts_page(root) == listed and bo.get("/runs").status() == 401
+
+    back = signed_in("bo")
+    expect steps_reach(ann, second, "completed awaiting_approval completed")
+    expect approve(back, second, "a").status() == 204 and reaches(ann, second, "succeeded")
+  })
+}
+
+test "enabling an account that isn't disabled changes nothing, even if it's an admin's" {
+  with_server(() => {
+    (ann, root) = (engineer("ann"), signed_in("root"))
+    listed = accounts_page(root)
+    enable(root, each("ann", "root"))
+    expect accounts_page(root) == listed and ann.get("/runs").status() == 200
+  })
+}
+
+test "an enabled engineer's approvals carry over, but not one that was already left behind" {
+  with_server(() => {
+    (ann, bo, cy) = (on_call(fails_times(:drain, 6)), engineer("bo"), engineer("cy"))
+    root = signed_in("root")
+    var run = give_up_before_gates(ann, bo, cy)
+    disable(root, "bo")
+    is_left_behind = each(true, false)
+    if is_left_behind {
+      run = run_again(ann, run)
+      expect reaches(ann, run, "rolled_back")
+    }
+
+    enable(root, "bo")
+    expect approvers_of(ann, run_again(ann, run))
+      == ["-", if is_left_behind { "-" } else { "bo" }, "cy"]
   })
 }
 
