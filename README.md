@@ -109,7 +109,13 @@ Disable the right one by its id:
 
     api $root /engineers/m0668a13e0df416fd818211fb0691e9a4/disable -X POST
 
-Ann's tokens stop working at once, and she can't log in. She stays in the list, with `disabled` true. Her runs go on, and a run that has her approval keeps it, so abort any that shouldn't. No rerun gets her approvals.
+Ann's tokens stop working at once, and she can't log in. She stays in the list, with `disabled` true. Her runs go on, and a run that has her approval keeps it, so abort any that shouldn't. No rerun gets her approvals while she's disabled.
+
+To undo that, enable her by the same id:
+
+    api $root /engineers/m0668a13e0df416fd818211fb0691e9a4/enable -X POST
+
+She can then log in with her old password, though her old tokens stay dead. Her approvals carry over again, but not one that a rerun has already left behind.
 
 ## Limits
 
@@ -131,6 +137,7 @@ All routes but `/login` and `/healthz` need a bearer token. A list has `items`, 
 | `POST /engineers` | For an admin. Takes `name` and `password`, and returns the account's `id` |
 | `GET /engineers` | For an admin. Lists every account's `id`, `name`, `role` (1 for an admin, or else 0) and `disabled`, oldest first |
 | `POST /engineers/:id/disable` | For an admin. Shuts an engineer out |
+| `POST /engineers/:id/enable` | For an admin. Lets a disabled engineer log in again. It gets 204 even if the account isn't disabled |
 | `PUT /hosts/:name` | Adds a host if it's new, and sets its `delay_ms` and `faults` |
 | `GET /hosts`, `GET /hosts/:name` | Lists the hosts, or shows one's `state` and `behavior` |
 | `POST /runbooks` | Saves a `title` and `steps`, and returns an `id` |

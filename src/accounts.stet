@@ -23,6 +23,7 @@ pub fn add_routes(edit router: http.Router<Text>) {
   router.write("POST /logout", log_out)
   router.read("GET /engineers", list)
   router.change("POST /engineers/:id/disable", disable)
+  router.change("POST /engineers/:id/enable", enable)
 
   // These hash a password, so they get a longer time limit.
   router.with(members.slow, group => {
@@ -104,6 +105,13 @@ fn disable(admin: Staff<Text>, edit tx: Tx, id: Str) {
     insert into {Disablings.rows()} (name)
     values ((select name from {members_sql.member_names()} member where id = {id}))
     """)
+}
+
+fn enable(admin: Staff<Text>, edit tx: Tx, id: Str) {
+  // The library refuses to touch an admin's account, but that's never disabled anyway.
+  members.enable(edit tx, id, members.as_staff(admin), accounts) catch e {
+    if e.code != "outranked" { fail e }
+  }
 }
 
 // ## Who's disabled

@@ -1474,7 +1474,7 @@ test "a rerun starts with just the approvals of others who aren't disabled, what
     names: [Str] = ["bo", "Cy Ünal", "di@example.com", "ed", "flo", "gus", "root"]
     ann = on_call(`{"delay_ms":3000,"faults":[{"action":"check_health"}]}`)
     root = admin_of(names[..6])
-    clients = names.map(name => signed_in(name))
+    var clients = names.map(name => signed_in(name))
     gates = List.filled_by(5, i => gated(step("g{i}", ["check"])))
     var run = start_run(ann, [doomed([])] + gates), starter = "ann"
     var expected: List<Text> = List.filled(6, "-"), disabled = Set<Text>()
@@ -1492,6 +1492,13 @@ test "a rerun starts with just the approvals of others who aren't disabled, what
       chosen = names[rng.below(6)]
       disable(root, chosen)
       disabled.add(chosen)
+      forgiven = rng.below(6)
+      if disabled.has(names[forgiven]) {
+        enable(root, names[forgiven])
+        _ = disabled.swap_remove(names[forgiven])
+        clients[forgiven] = signed_in(names[forgiven])
+      }
+
       wait(3s)
       expect reaches(ann, run, "rolled_back") and approvers_of(ann, run) == expected
 
