@@ -1417,6 +1417,21 @@ test "a disabled engineer's approval doesn't carry over, and its gate waits" {
   })
 }
 
+test "a disabled engineer is found, however many accounts came before theirs" {
+  older: Sql = """
+    insert into st_member (id, name, login_name, stamp)
+    select 'm' || lpad(i::text, 32, '0'), 'e' || i, 'e' || i, '' from generate_series(1, 2500) i
+    """
+  test_db.run(main, database.Migrations.steps, settings: admin_settings, inserts: [older], () => {
+    (ann, root) = (on_call(fails_times(:drain, 3)), signed_in("root"))
+    id = add_account(root, "bo").text_at("id")
+    first = give_up_before_gates(ann, signed_in("bo"), engineer("cy"))
+    expect accounts_page(root).items[0].name == "e1"
+    expect root.post("/engineers/{id}/disable", "").status() == 204
+    expect approvers_of(ann, run_again(ann, first)) == ["-", "-", "cy"]
+  })
+}
+
 test "an admin enables an engineer, who logs in afresh and approves the gate that waited" {
   with_server(() => {
     (ann, bo, cy) = (on_call(fails_times(:drain, 3)), engineer("bo"), engineer("cy"))
@@ -2110,6 +2125,26 @@ test "no rerun appears with an approval once its giver has been disabled, wherev
     )
 
     expect approvers_of(ann, second) == ["-", if runs_by_then == 2 { "bo" } else { "-" }, "cy"]
+  })
+}
+
+test "when reruns and disablings come at once, each gets its answer" {
+  set_time_limit(5m)
+  with_server(() => {
+    (ann, bo, cy) = (on_call(fails_times(:drain, 6)), engineer("bo"), engineer("cy"))
+    (root, di) = (signed_in("root"), engineer("di"))
+    runs = List.filled_by(2, _ => give_up_before_gates(ann, bo, cy))
+    ids = ["bo", "di"].map(name => id_of(root, name))
+    (by_ann, by_di, disablings) = simulate(only: [], () => {
+      tasks.all(
+        () => rerun(ann, runs[0]).status(),
+        () => rerun(di, runs[1]).status(),
+        () => tasks.map(ids, id => root.post("/engineers/{id}/disable", "").status()),
+      )
+    })
+
+    expect by_ann == 201 and disablings == [204, 204]
+    expect by_di == if count_runs(ann) == 4 { 201 } else { 401 }
   })
 }
 
