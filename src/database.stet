@@ -7,9 +7,17 @@ import server/jobs_sql
 import server/members_sql
 import server/session_sql
 
-// A database that has gone silent would otherwise be waited for as long as a request may take.
+// After a failover, a try may get one of the old connections, which never answer. So others join
+// one that's slow. The limit leaves the pool the two seconds that it takes to give up on those.
 pub fn is_answering() -> Bool {
-  tasks.limit_waits(2s, () => db.one<Bool>("select true") == true) catch _ { false }
+  tasks.limit_waits(3s, () => tasks.map_index(4, turn => answers_after(100ms * turn))).has(true)
+}
+
+fn answers_after(pause: Duration) -> Bool {
+  if tasks.sleep(pause) is not :woke { return false }
+  _ = db.one<Bool>("select true") catch _ { return false }
+  tasks.cancel_siblings()
+  true
 }
 
 pub type Migrations {}
