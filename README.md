@@ -121,6 +121,10 @@ She can then log in with her old password, though her old tokens stay dead. Her 
 
 - **A second person is any other account.** Admins may start runs, and they're trusted, since they make the accounts and know each first password. So nothing stops an admin from approving their own run as someone else.
 - **An admin can't be disabled.** When someone who knew an admin's password leaves, change it with `POST /password`, which ends that account's other sessions. Changing `ADMIN_PASSWORD` doesn't change the password of an account that exists.
+- **Two names may look alike,** such as "ann" and "аnn" with a Cyrillic "а", and a record has only the name. So the admin who adds one has to check it.
+- **Runs that share a host don't wait for each other,** so one's rollback can undo what another relies on.
+- **An attempt keeps the delay that it began with,** even if its host is set up again, and a rollback waits for it.
+- **A compensation that keeps failing holds up the earlier ones,** until its host is mended.
 - **Only the record is complete.** The log may lose a line, in a crash or when a reply from the database is lost. So review a run from `GET /runs/:id/events`.
 - **There are no quotas,** and no host, runbook or run is ever deleted, so watch the database's disk. One run of the largest runbook takes about 200 MB until Postgres vacuums, or 1 GB if all its steps keep failing.
 
@@ -130,7 +134,7 @@ All routes but `/login` and `/healthz` need a bearer token. A list has `items`, 
 
 | Route | What it does |
 |-|-|
-| `GET /healthz` | Gets 200 while the database answers a query within two seconds, and otherwise 503. It shows the database's loss or return within five seconds |
+| `GET /healthz` | Gets 200 while the database answers a query within three seconds, and otherwise 503. It shows the database's loss or return within five seconds |
 | `POST /login` | Takes `name` and `password`, and returns a `token` |
 | `POST /logout` | Ends the session |
 | `POST /password` | Takes `old_password` and `password`, and returns a new `token` |
@@ -173,7 +177,7 @@ These are proved of the rules in src/engine.stet, for every runbook and every or
 - Until a give-up or a stop, every step that's ready is due to start. A run that's `running` or `rolling_back` always has a task that's due.
 - Beginning an attempt, ending one or approving a gate leaves every other step's attempts and approval as they were, and a stop leaves every step's. A task that's been done is never due again.
 - A run is `rolling_back` or `rolled_back` just when it was stopped or a step has given up, and then it never succeeds. Otherwise it's `awaiting_approval` just when a step waits for nothing but its gate. One that has ended has no task that's due and no gate that can be approved.
-- A rerun can be made of any run that's `rolled_back`, and of no other. It has the same plan, no attempts and fresh timeouts. After a stop, it has none of the old run's approvals. After a give-up, it has them all but those that the new starter gave.
+- A rerun can be made of any run that's `rolled_back`, and of no other. It has the same plan, no attempts and fresh timeouts. After a stop, it has none of the old run's approvals. After a give-up, it has them all but those that the new starter gave and those of the engineers who were found to be disabled.
 
 These are proved of checking a runbook, in src/plans.stet:
 
@@ -188,9 +192,11 @@ These are proved of the code that saves a run, in src/executor.stet and the modu
 
 - A run is started with the plan that was looked up for the request's runbook, and only once the request's hosts have passed their check. The check itself is only tested, and so is that the run is saved with those hosts and that runbook's id.
 - A rerun is made from the old run's state, runbook and hosts, while that run is locked, and only if a search under that lock found no other rerun. The search itself is only tested.
+- A rerun starts with no approval from an engineer who was found to be disabled, by a look that ends after the wait for the old run's lock. Finding them is only tested, and so is that nobody is disabled between that look and the rerun's commit.
 - A new run's record begins with its start, and then has an event for each approval that it starts with, in the order of its steps.
 - A run is only changed from the row that the same transaction has locked.
 - A change that starts a run, or makes a task due, adds that task's job. A job only finishes once its task has been done, isn't due, or has been given a new job.
+- A job that was given a time does nothing until the server's clock has reached it. That it was given the right time is only tested.
 - No gate is approved or refused, no run is aborted and no step starts if a gate of that run is overdue. No attempt ends between a deadline and its expiry. These go by a time that the change read from the server's clock. Only for an approval is it proved that the clock is read after the wait for a lock, so that the wait counts against the deadline.
 - A host is only asked to act at the end of an attempt, and at most once in that transaction. It's the host and the action that the step names, and the outcome that's saved is the host's.
 - Each start, approval, stop, beginning or end of an attempt, give-up and ending is recorded by the change that makes it, with any engineer, reason or host, and a time read from the clock during that change. The engineer's name is the one that was looked up for the caller.
@@ -206,7 +212,8 @@ The proofs don't cover what the SQL statements say, or what the database and the
 - That a refusal, an abort or the end of an attempt doesn't get ahead of a deadline that passes while it waits for a lock.
 - That a gate expires soon after its deadline, that just one of several stops that race is saved, and that the `cause` that's shown is the record's first stop or give-up.
 - That just one of several reruns that race is saved, that a repeated key gets the same one, and that the old run and its record stay as they were.
-- That only an admin sees the list of accounts, that it has every account and no secret, and that disabling shuts an engineer out.
+- That only an admin sees the list of accounts, that it has every account and no secret, that disabling shuts an engineer out, and that enabling lets them back in without their old tokens.
+- That delays, waits and timeouts are never cut short and run over as little as is said above, that a waiting server is nearly idle, and that `/healthz` follows the database.
 - Who the caller is, which attempts a host's faults fail, what each action does to a host, that setting up a host again leaves its state alone, the waits between attempts, which reasons are accepted, the replies and the log.
 
 Three things are checked at run time. A run or a plan that's read from the database is tested against the rules about its state, such as that it has no cycle. Postgres refuses to change or delete an event in the record. And it refuses a second rerun of a run.
