@@ -80,10 +80,10 @@ A run is rerun once, and after that gets 409 `already_rerun`. One that isn't `ro
 
 A host's delay, a wait between attempts and a gate's timeout are never cut short, going by the clock of the server that ends them. On a server with nothing else to do, each runs over by at most 50 ms, and usually by less than 10. A server that's only waiting asks the database for work twice a second, and is otherwise idle.
 
-They run over by more in these cases:
+They may run over by more in these cases:
 
 - **The server is busy.** A run makes one change at a time, and each takes a few milliseconds, or about 15 in the largest runbook. So attempts that end together queue up. With 50 steps side by side, we've seen a delay run over by 100 ms, and with 500 by half a second.
-- **The server or the database was down.** A time that passed during an outage, or comes in the second after it, may be met half a second after that, and later after a long outage of the database. If a server dies in the middle of a change, that change is about 20 seconds late.
+- **The server or the database was down.** A time that passed during an outage is met once that's over, and one that comes in the second after it may be half a second late. Work that the database failed is tried again within 30 seconds. If a server dies in the middle of a change, that change is about 20 seconds late.
 - **The database's clock is behind the server's** by more than half a second.
 
 ## Shutting someone out
