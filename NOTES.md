@@ -72,8 +72,6 @@
   even if a step gave up later.
 - The caller's own approvals are left behind in a rerun, since they're its starter. So are those of
   anyone who's disabled when it starts. Those gates wait as in any new run.
-- A request to rerun that's under way when an engineer is enabled may still leave their approvals
-  behind.
 - An approval carries over however old it is, and even if the old run never reached its gate. A gate
   that's open in this way never expires, and can't be refused, but the run can be aborted.
 - A rerun only takes approvals from the run just before it. One that was left behind doesn't come

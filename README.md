@@ -13,7 +13,7 @@ It listens on 127.0.0.1:8080, unless you set `HOST` and `PORT`. `HOSTS` lists th
 
 To upgrade from a build that couldn't stop runs, shut down all of its copies first. One that's still serving would go on with a stopped run, and ignore a gate's timeout. It won't start again on the upgraded database.
 
-Any later build may go on serving beside this one during an upgrade, though it won't start again either. Until it's shut down, it may still carry a disabled engineer's approval over, or blame the wrong gate. One that can't rerun runs carries out reruns like any other runs. But it shows no `rerun_of`, and answers 500 for a page of a record that has a carried approval.
+Any later build may go on serving beside this one during an upgrade, though it won't start again either. Until it's shut down, it may still carry a disabled engineer's approval over, or blame the wrong gate. It answers 500 when it's asked to disable someone, so ask this build. One that can't rerun runs carries out reruns like any other runs. But it shows no `rerun_of`, and answers 500 for a page of a record that has a carried approval.
 
 ## A rehearsal
 
@@ -192,7 +192,7 @@ These are proved of the code that saves a run, in src/executor.stet and the modu
 
 - A run is started with the plan that was looked up for the request's runbook, and only once the request's hosts have passed their check. The check itself is only tested, and so is that the run is saved with those hosts and that runbook's id.
 - A rerun is made from the old run's state, runbook and hosts, while that run is locked, and only if a search under that lock found no other rerun. The search itself is only tested.
-- A rerun starts with no approval from an engineer who was found to be disabled, by a look that ends after the wait for the old run's lock. Finding them is only tested, and so is that nobody is disabled between that look and the rerun's commit.
+- A rerun starts with no approval from an engineer who was found to be disabled, by a look that comes after the wait for the old run's lock. Finding them is only tested, and so is that nobody is disabled between that look and the rerun's commit.
 - A new run's record begins with its start, and then has an event for each approval that it starts with, in the order of its steps.
 - A run is only changed from the row that the same transaction has locked.
 - A change that starts a run, or makes a task due, adds that task's job. A job only finishes once its task has been done, isn't due, or has been given a new job.
@@ -216,4 +216,4 @@ The proofs don't cover what the SQL statements say, or what the database and the
 - That delays, waits and timeouts are never cut short and run over as little as is said above, that a waiting server is nearly idle, and that `/healthz` follows the database.
 - Who the caller is, which attempts a host's faults fail, what each action does to a host, that setting up a host again leaves its state alone, the waits between attempts, which reasons are accepted, the replies and the log.
 
-Three things are checked at run time. A run or a plan that's read from the database is tested against the rules about its state, such as that it has no cycle. Postgres refuses to change or delete an event in the record. And it refuses a second rerun of a run.
+Four things are checked at run time. A run or a plan that's read from the database is tested against the rules about its state, such as that it has no cycle. Postgres refuses to change or delete an event in the record. It refuses a second rerun of a run. And it refuses a change that would make a rerun's list of disabled engineers differ from the accounts.

@@ -98,13 +98,19 @@ fn list(_: Staff<Text>, paging: owned.Wanted<100>) -> Page<Listed> {
   Page { items, next: page.next }
 }
 
+// ## Who's disabled
+
+// The library only tells who's disabled outside a transaction, so this table has their ids too. The
+// database refuses a change that would make the two differ.
+type Disabled {}
+Disabled is tables.Shared { name = "disabled_engineer" }
+
+const disabling_lock: Sql = "hashtext(current_schema() || '.disabled_engineer')"
+
 fn disable(admin: Staff<Text>, edit tx: Tx, id: Str) {
   members.disable(edit tx, id, members.as_staff(admin), accounts)
-  tx.execute("select pg_advisory_xact_lock({disablings_lock})")
-  tx.execute("""
-    insert into {Disablings.rows()} (name)
-    values ((select name from {members_sql.member_names()} member where id = {id}))
-    """)
+  tx.execute("select pg_advisory_xact_lock({disabling_lock})")
+  tx.execute("insert into {Disabled.rows()} (id) values ({id}) on conflict (id) do nothing")
 }
 
 fn enable(admin: Staff<Text>, edit tx: Tx, id: Str) {
@@ -112,37 +118,16 @@ fn enable(admin: Staff<Text>, edit tx: Tx, id: Str) {
   members.enable(edit tx, id, members.as_staff(admin), accounts) catch e {
     if e.code != "outranked" { fail e }
   }
+
+  tx.execute("delete from {Disabled.rows()} where id = {id}")
 }
 
-// ## Who's disabled
-// The library only tells that outside a transaction. So a change that depends on it takes a survey
-// first, and then catches up from this table. It has a row for each time that an account was
-// disabled, which is added under the lock, so that the ids are committed in order.
-type Disablings {}
-Disablings is tables.Shared { name = "disabling" }
-
-const disablings_lock: Sql = "hashtext(current_schema() || '.disabling')"
-
-// Who was disabled, at some time after this row was the table's last.
-pub type Survey { disabled: List<Text>, last_disabling: Int }
-
-pub fn survey() -> Survey {
-  last_disabling = db.one<Int>("select id from {Disablings.rows()} order by id desc limit 1") else 0
-  var disabled = List<Text>(), after = ""
-  loop {
-    page = members_sql.list(after, 1_000)
-    for member in page.items {
-      if member.disabled { disabled.push(member.name) }
-    }
-
-    after = page.next else return Survey { disabled, last_disabling }
-  }
-}
-
-// The names of all who were disabled at the survey, or have been since. Nobody else can be disabled
-// until `tx` ends.
-pub fn hold_disabled(edit tx: Tx, earlier: Survey) -> Set<Text> {
-  _ = tx.one<Bool>("select true from pg_advisory_xact_lock_shared({disablings_lock})")
-  since = tx.all<Text>("select name from {Disablings.rows()} where id > {earlier.last_disabling}")
-  Set.of(earlier.disabled + since)
+// The names of those who are disabled. Nobody else can be until `tx` ends.
+pub fn hold_disabled(edit tx: Tx) -> Set<Text> {
+  _ = tx.one<Bool>("select true from pg_advisory_xact_lock_shared({disabling_lock})")
+  Set.of(
+    tx.all<Text>(
+      "select name from {members_sql.member_names()} member join {Disabled.rows()} using (id)"
+    )
+  )
 }

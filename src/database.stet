@@ -126,8 +126,16 @@ pub Migrations is db.Schema {
     ),
     // An older build wouldn't run timed jobs, so runs would stand still if it served alone.
     db.step(
-      "create_disabling",
-      "create table disabling (id bigserial primary key, name text not null)",
+      "create_disabled_engineer",
+      """
+        create table disabled_engineer (id text primary key references st_member);
+        insert into disabled_engineer select id from st_member where disabled
+        """,
     ).block_rollback(),
+    db_rules.always(
+      "disabled_are_listed",
+      "st_member",
+      "disabled = exists (select from disabled_engineer listed where listed.id = st_member.id)",
+    ),
   ]
 }

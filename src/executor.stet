@@ -64,7 +64,7 @@ pub fn start(edit tx: Tx, runbook_id: Int, take plan: Plan, cast: Cast, starter:
 }
 
 // Returns the new run's id.
-pub fn rerun(edit tx: Tx, run_id: Int, starter: Str, survey: accounts.Survey) -> Int {
+pub fn rerun(edit tx: Tx, run_id: Int, starter: Str) -> Int {
   // The new run is made from the old one's locked row, once that's been found to have no rerun.
   claim if succeeds { add_run returned result }
   claim before has_rerun(_, asked) {
@@ -103,7 +103,7 @@ pub fn rerun(edit tx: Tx, run_id: Int, starter: Str, survey: accounts.Survey) ->
     fail error.conflict("that run has been rerun", code: "already_rerun")
   }
 
-  disabled = accounts.hold_disabled(edit tx, survey)
+  disabled = accounts.hold_disabled(edit tx)
   now = Clock.now()
   run = stored.state.value.rerun(starter, disabled, now) catch refusal { fail error_for(refusal) }
   add_run(edit tx, stored.runbook_id, stored.hosts.value, run, run_id, now)

@@ -1417,18 +1417,27 @@ test "a disabled engineer's approval doesn't carry over, and its gate waits" {
   })
 }
 
-test "a disabled engineer is found, however many accounts came before theirs" {
-  older: Sql = """
-    insert into st_member (id, name, login_name, stamp)
-    select 'm' || lpad(i::text, 32, '0'), 'e' || i, 'e' || i, '' from generate_series(1, 2500) i
+test "an engineer whom an earlier build disabled loses their approvals too, until they're enabled" {
+  bo: Sql = """
+    insert into st_member (id, name, login_name, stamp, disabled)
+    values ('m' || repeat('0', 32), 'bo', 'bo', '', true)
     """
-  test_db.run(main, database.Migrations.steps, settings: admin_settings, inserts: [older], () => {
-    (ann, root) = (on_call(fails_times(:drain, 3)), signed_in("root"))
-    id = add_account(root, "bo").text_at("id")
-    first = give_up_before_gates(ann, signed_in("bo"), engineer("cy"))
-    expect accounts_page(root).items[0].name == "e1"
-    expect root.post("/engineers/{id}/disable", "").status() == 204
-    expect approvers_of(ann, run_again(ann, first)) == ["-", "-", "cy"]
+  earlier = database.Migrations.steps[..14]
+  test_db.run(main, earlier, settings: admin_settings, inserts: [before_reruns, bo], () => {
+    is_enabled = each(false, true)
+    if is_enabled { enable(signed_in("root"), "bo") }
+    ann = engineer("ann")
+    expect approvers_of(ann, run_again(ann, "/runs/1"))[1] == if is_enabled { "bo" } else { "-" }
+  })
+}
+
+test "the database refuses to let a rerun's list of the disabled differ from the accounts" {
+  with_server(() => {
+    disable(admin_of(["ann", "bo"]), "bo")
+    with db.Db = test_db.of_scene() {
+      expect db.execute("delete from disabled_engineer") fails e
+        and e.log_tag() == "disabled_are_listed"
+    }
   })
 }
 
@@ -2145,6 +2154,23 @@ test "when reruns and disablings come at once, each gets its answer" {
 
     expect by_ann == 201 and disablings == [204, 204]
     expect by_di == if count_runs(ann) == 4 { 201 } else { 401 }
+  })
+}
+
+test "an engineer who's disabled and enabled at once keeps their approvals just if they're enabled" {
+  set_time_limit(5m)
+  with_server(() => {
+    (ann, bo, cy) = (on_call(fails_times(:drain, 3)), engineer("bo"), engineer("cy"))
+    (root, first) = (signed_in("root"), give_up_before_gates(ann, bo, cy))
+    id = id_of(root, "bo")
+    if each(false, true) { disable(root, "bo") }
+    statuses = simulate(only: [], () => {
+      tasks.map(["disable", "enable"], verb => root.post("/engineers/{id}/{verb}", "").status())
+    })
+
+    expect statuses == [204, 204]
+    is_disabled = accounts_page(root).items.any(account => account.disabled)
+    expect approvers_of(ann, run_again(ann, first))[1] == if is_disabled { "-" } else { "bo" }
   })
 }
 

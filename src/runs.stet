@@ -20,7 +20,7 @@ import ./runbooks
 pub fn add_routes(edit router: http.Router<Text>) {
   // Each of a runbook's steps may have a role of its own, and this names a host for each.
   router.with(http.Options { max_body: 128 << 10 }, group => group.change("POST /runs", start))
-  router.change_after("POST /runs/:id/rerun", prepare_rerun, rerun)
+  router.change("POST /runs/:id/rerun", rerun)
   router.write("POST /runs/:id/steps/:step/approve", approve)
   router.write("POST /runs/:id/steps/:step/refuse", refuse)
   router.write("POST /runs/:id/abort", abort)
@@ -52,21 +52,11 @@ fn start(caller: SignedIn<Text>, edit tx: Tx, new: NewRun) -> Created<Started> {
   Created(Started { id: executor.start(edit tx, new.runbook_id, plan, new.hosts, starter) })
 }
 
-type Rerun { run_id: Int, survey: accounts.Survey }
-
-fn prepare_rerun(_: SignedIn<Text>, take _key: http.CallKey, id: Int) -> Rerun {
-  claim if succeeds { result.run_id == id }
-
-  Rerun { run_id: id, survey: accounts.survey() }
-}
-
-fn rerun(caller: SignedIn<Text>, edit tx: Tx, asked: Rerun) -> Created<Started> {
-  claim before executor.rerun(_, run_id, starter, _) {
-    run_id == asked.run_id and is_name_of(caller, starter)
-  }
+fn rerun(caller: SignedIn<Text>, edit tx: Tx, id: Int) -> Created<Started> {
+  claim before executor.rerun(_, run_id, starter) { run_id == id and is_name_of(caller, starter) }
 
   starter = accounts.name_of(edit tx, caller)
-  Created(Started { id: executor.rerun(edit tx, asked.run_id, starter, asked.survey) })
+  Created(Started { id: executor.rerun(edit tx, id, starter) })
 }
 
 spec fn is_name_of(caller: SignedIn<Text>, name: Str) -> Bool {
