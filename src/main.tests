@@ -1,12 +1,11 @@
 // These tests run the real server beside an empty database, on a simulated network and clock.
 import error
 import json
-import keys { FakeKeys }
 import random
 import sql
 import tasks
 import server/access_test { Customer }
-import server/db { Schema }
+import server/db
 import server/request_search
 import server/scenarios {
   Reply, TestClient, anonymous, as_user, becomes_true, checkpoint, consistently,
@@ -16,40 +15,18 @@ import server/test_db
 import ./history
 import ./names { Name }
 import ./plans { Step }
-import ./review { review, steps_with }
 import ./simulator { Restart, SetSetting, UnsetSetting }
-
-with scenarios
-
-// The test database accepts any client, so its password is empty.
-with Keys, KeyChecks = FakeKeys.with_keys([("DATABASE_URL", "".bytes)])
-
-const admin_settings: [Str] = ["ADMIN_NAME=root", "ADMIN_PASSWORD=a long phrase of root"]
-
-fn with_server(scene: fn()) {
-  test_db.run(main, database.Migrations.steps, settings: admin_settings, scene)
+import ./scenes/helpers/engineers {
+  Account, accounts_page, add_account, admin_of, disable, enable, engineer, id_of, log_in,
+  signed_in,
+}
+import ./scenes/helpers/record_check { check_record, steps_with }
+import ./scenes/helpers/setup {
+  Written, go_down_for, hold, with_failing_writes, runs_before_reruns, runs_before_stops,
+  with_old_database, with_server,
 }
 
-fn credentials(name: Str, password: Str) -> Text {
-  json.object().put("name", name).put("password", password).finish()
-}
-
-fn log_in(name: Str, password: Str) -> Reply {
-  anonymous().post("/login", credentials(name, password))
-}
-
-fn signed_in(name: Str) -> TestClient {
-  as_user(name).with_login(log_in(name, "a long phrase of {name}"))
-}
-
-fn add_account(by: TestClient, name: Str) -> Reply {
-  by.post("/engineers", credentials(name, "a long phrase of {name}"))
-}
-
-fn engineer(name: Str) -> TestClient {
-  expect add_account(signed_in("root"), name).status() == 201
-  signed_in(name)
-}
+with database
 
 // ## Accounts
 
@@ -93,25 +70,6 @@ test "an engineer whom an admin disables is shut out" {
 }
 
 // ## The list of accounts
-
-data Account is json.Json { id: Text, name: Text, role: Int, disabled: Bool }
-data AccountPage is json.Json { items: List<Account>, next: Text? }
-
-// It fails on any field but those above, so nothing else about an account can be shown.
-fn accounts_page(admin: TestClient, query: Str = "") -> AccountPage {
-  reply = admin.get("/engineers{query}")
-  expect reply.status() == 200
-  json.decode_strict<AccountPage>(reply.body)
-}
-
-fn AccountPage.names(self) -> List<Text> { @items.map(account => account.name) }
-
-// Returns the admin, who has added these engineers in order.
-fn admin_of(names: [Str]) -> TestClient {
-  root = signed_in("root")
-  for name in names { expect add_account(root, name).status() == 201 }
-  root
-}
 
 test "a new server lists just its admin" {
   with_server(() => {
@@ -300,8 +258,7 @@ test "a host that was saved as one row keeps its state and its behavior" {
       "state": \{"is_drained": false, "settings": \{}, "restarts": \{}},
       "behavior": \{"delay_ms": 0, "faults": []}}')
     """
-  earlier = database.Migrations.steps[..11]
-  test_db.run(main, earlier, settings: admin_settings, inserts: [saved], () => {
+  with_old_database(:one_row_hosts, [saved], () => {
     root = signed_in("root")
     host = root.get("/hosts/web-1")
     expect host.json_at("state")
@@ -959,7 +916,7 @@ test "a gate is refused before the run reaches it, but not once it's approved" {
     cause = expect_cause(ann, run, :gate_refused)
     expect cause.engineer == "bo" and cause.step == "flip" and cause.reason == "Peak traffic"
     expect since.was_logged(`gate_refused run=1 step="flip" engineer="bo" reason="Peak traffic"`)
-    review(events_of(ann, run), safe_mode(), two_hosts, "ann")
+    check_record(events_of(ann, run), safe_mode(), two_hosts, "ann")
 
     other = start_run(ann, safe_mode())
     expect approve(bo, other, "flip").status() == 204
@@ -1020,11 +977,8 @@ test "a reason has 1 to 500 characters, isn't blank, has no NUL, and is kept as 
   })
 }
 
-const before_stops: Sql = embed "../test/before_stops.sql"
-
 test "runs that were saved before there were stops have their causes, and can be aborted" {
-  earlier = database.Migrations.steps[..12]
-  test_db.run(main, earlier, settings: admin_settings, inserts: [before_stops], () => {
+  with_old_database(:before_stops, [runs_before_stops], () => {
     ann = engineer("ann")
     expect expect_cause(ann, "/runs/2", :gave_up).step == "check"
     expect is_conflict(abort(ann, "/runs/2"), "given_up")
@@ -1068,12 +1022,6 @@ fn time_of(client: TestClient, run: Str, kind: history.Kind) -> Moment {
   events_of(client, run).first_where(event => event.kind == kind)?.at else panic("it's on record")
 }
 
-fn go_down_for(outage: Duration) {
-  kill()
-  wait(outage)
-  start([])
-}
-
 test "a gate expires if nobody answers, counting from when its prerequisite completed" {
   with_server(() => {
     (ann, since) = (on_call(`{"delay_ms":3000}`), checkpoint())
@@ -1090,7 +1038,7 @@ test "a gate expires if nobody answers, counting from when its prerequisite comp
     cause = expect_cause(ann, run, :gate_expired)
     expect cause.step == "flip" and cause.engineer is none and 0s <= cause.at - deadline < 1s
     expect since.was_logged(`warn: gate_expired run=1 step="flip"`)
-    review(events_of(ann, run), safe_mode_within(2000), two_hosts, "ann")
+    check_record(events_of(ann, run), safe_mode_within(2000), two_hosts, "ann")
   })
 }
 
@@ -1216,7 +1164,7 @@ test "a rerun has the same runbook and hosts, its own starter, and all its attem
     expect run.int_at("runbook_id") == 2 and run.text_at("started_by") == "cy"
     expect run.int_at("rerun_of") == run_id_of(first) and not has_field(ann, second, "cause")
     expect run.int_at("steps.0.attempts") == 1 and run.int_at("steps.1.attempts") == 3
-    review(events_of(ann, second), steps, two_hosts, "cy")
+    check_record(events_of(ann, second), steps, two_hosts, "cy")
     expect ann.get("/hosts/web-1").json_at("state.restarts") == `{"a":2,"undo-a":1}`
     expect all_of(ann, first) == shown and not has_field(ann, first, "rerun_of")
     expect not has_field(ann, "/runs", "rerun_of")
@@ -1281,7 +1229,7 @@ fn expect_carried_through(client: TestClient, first: Str, second: Str) {
   expect story_of(client, second)
     .starts_with("run_started ann, approval_carried flip bo, action_began drain")
   expect steps_with(events_of(client, second), :approved).is_empty()
-  review(events_of(client, second), safe_mode(), two_hosts, "ann")
+  check_record(events_of(client, second), safe_mode(), two_hosts, "ann")
   expect client.get("/hosts/web-1").json_at("state")
     == `{"is_drained":true,"settings":{"mode":"safe"},"restarts":{}}`
 }
@@ -1345,7 +1293,7 @@ test "whoever reruns a run loses the approvals that they gave it, and can't give
       == "run_started bo, approval_carried a cy, action_began a, action_succeeded a"
 
     expect approve(ann, second, "b").status() == 204 and reaches(ann, second, "rolled_back")
-    review(events_of(ann, second), steps, two_hosts, "bo")
+    check_record(events_of(ann, second), steps, two_hosts, "bo")
     third = run_again(ann, second)
     expect steps_reach(ann, third, "completed awaiting_approval waiting")
     expect steps_with(events_of(ann, third), :approval_carried) == ["a"]
@@ -1372,21 +1320,8 @@ test "carried approvals are in the steps' order, and stand though never used or 
     expect reaches(ann, second, "succeeded")
     expect story_of(ann, second)
       .starts_with("run_started ann, approval_carried z bo, approval_carried y root, action_began")
-    review(events_of(ann, second), steps, two_hosts, "ann")
+    check_record(events_of(ann, second), steps, two_hosts, "ann")
   })
-}
-
-fn id_of(admin: TestClient, name: Str) -> Text {
-  accounts_page(admin).items.first_where(account => account.name == name)?.id
-    else panic("they're listed")
-}
-
-fn disable(admin: TestClient, name: Str) {
-  expect admin.post("/engineers/{id_of(admin, name)}/disable", "").status() == 204
-}
-
-fn enable(admin: TestClient, name: Str) {
-  expect admin.post("/engineers/{id_of(admin, name)}/enable", "").status() == 204
 }
 
 // Each step's `approved_by`, with "-" for none.
@@ -1422,8 +1357,7 @@ test "an engineer whom an earlier build disabled loses their approvals too, unti
     insert into st_member (id, name, login_name, stamp, disabled)
     values ('m' || repeat('0', 32), 'bo', 'bo', '', true)
     """
-  earlier = database.Migrations.steps[..14]
-  test_db.run(main, earlier, settings: admin_settings, inserts: [before_reruns, bo], () => {
+  with_old_database(:before_reruns, [runs_before_reruns, bo], () => {
     is_enabled = each(false, true)
     if is_enabled { enable(signed_in("root"), "bo") }
     ann = engineer("ann")
@@ -1541,11 +1475,8 @@ test "a rerun starts with just the approvals of others who aren't disabled, what
   })
 }
 
-const before_reruns: Sql = embed "../test/before_reruns.sql"
-
 test "runs that were saved before there were reruns are rerun" {
-  earlier = database.Migrations.steps[..14]
-  test_db.run(main, earlier, settings: admin_settings, inserts: [before_reruns], () => {
+  with_old_database(:before_reruns, [runs_before_reruns], () => {
     ann = engineer("ann")
     shown = all_of(ann, "/runs/1")
     expect_carried_through(ann, "/runs/1", run_again(ann, "/runs/1"))
@@ -1689,11 +1620,11 @@ fn counted(name: Name, needs: List<Name> = []) -> Step {
 
 const two_hosts: Map<Text, Text> = Map.of_pairs([("web", "web-1"), ("db", "db-1")])
 
-// Reviews the whole record of a run that Ann started, and expects it to agree with what the run
+// Checks the whole record of a run that Ann started, and expects it to agree with what the run
 // shows, and with what its hosts went through. Its steps have to be `counted` or `doomed`.
 fn expect_true_record(client: TestClient, run: Str, steps: [Step]) {
   events = events_of(client, run)
-  review(events, steps, two_hosts, "ann")
+  check_record(events, steps, two_hosts, "ann")
 
   for shown in json.decode<ShownRun>(client.get(run).body).steps {
     own = events.filter(event => event.step == shown.name)
@@ -1862,16 +1793,6 @@ test "a crash costs a step no attempt" {
       == "run_started ann, action_began a, action_succeeded a, run_succeeded"
     expect ann.get("/hosts/web-1").json_at("state.restarts") == `{"a":1}`
   })
-}
-
-// Keeps the rows that `lock` takes for 2 s, so that whatever would change one has to queue up.
-fn hold(lock: sql.Statement) {
-  with db.Db = test_db.of_scene() {
-    db.transaction_no_retry(tx => {
-      tx.execute(lock)
-      wait(2s)
-    })
-  }
 }
 
 test "an approval that races a give-up comes wholly before it, or is refused" {
@@ -2190,8 +2111,7 @@ test "the database refuses a second rerun, even by a statement that's sent strai
 
 test "whatever fails, a rerun is saved once, with its approvals and its jobs" {
   set_time_limit(10m)
-  earlier = database.Migrations.steps[..14]
-  test_db.run(main, earlier, settings: admin_settings, inserts: [before_reruns], () => {
+  with_old_database(:before_reruns, [runs_before_reruns], () => {
     ann = engineer("ann")
     (shown, caller) = (all_of(ann, "/runs/1"), ann.with_header("idempotency-key", "tonight"))
     asked = simulate(() => rerun(caller, "/runs/1"))
@@ -2259,26 +2179,6 @@ test "an approval is saved whole or not at all, wherever a crash cuts it off" {
   })
 }
 
-// The tables that a change to a run writes. server/jobs_sql keeps its jobs in st_call.
-type Written = run | record | jobs
-
-// Has the database refuse every new version of a run, every new event or every new job.
-fn refusing(written: Written, part: fn()) {
-  with db.Db = test_db.of_scene() {
-    _ = db.execute(
-      "create function refuse() returns trigger language plpgsql as 'begin raise exception ''no''; end'"
-    )
-    _ = db.execute(match written {
-      :run => "create trigger refuse before insert or update on run execute function refuse()"
-      :record => "create trigger refuse before insert on run_event execute function refuse()"
-      :jobs => "create trigger refuse before insert on st_call execute function refuse()"
-    })
-
-    part()
-    _ = db.execute("drop function refuse cascade")
-  }
-}
-
 test "nothing happens unless the run, its record and its jobs can all be saved" {
   with_server(() => {
     (ann, root) = (on_call(`{"delay_ms":2000}`), signed_in("root"))
@@ -2287,7 +2187,7 @@ test "nothing happens unless the run, its record and its jobs can all be saved" 
     expect becomes_true(1s, () => story_of(ann, run) == "run_started ann, action_began a")
 
     shown = ann.get(run).body
-    refusing(each(Written.all), () => {
+    with_failing_writes(each(Written.all), () => {
       expect post_run(ann, 1).status() == 500
       expect approve(root, run, "c").status() == 500
       wait(5s)
@@ -2308,7 +2208,7 @@ test "a rerun that can't be saved whole logs nothing, and can be asked for again
     (ann, bo) = (on_call(fails_times(:check_health, 3)), engineer("bo"))
     first = give_up_past_gate(ann, bo)
     since = checkpoint()
-    refusing(each(Written.all), () => { expect rerun(ann, first).status() == 500 })
+    with_failing_writes(each(Written.all), () => { expect rerun(ann, first).status() == 500 })
 
     expect count_runs(ann) == 1 and not since.was_logged("info: approval_carried")
     expect_carried_through(ann, first, run_again(ann, first))
@@ -2318,7 +2218,7 @@ test "a rerun that can't be saved whole logs nothing, and can be asked for again
 test "a job is kept, however long the database refuses its change" {
   with_server(() => {
     run = start_run(on_call(`{"delay_ms":2000}`), [Step { ..step("a"), max_attempts: 1 }])
-    refusing(:record, () => {
+    with_failing_writes(:record, () => {
       wait(5m)
       move_clock(day * 100)
       wait(1m)

@@ -1,8 +1,8 @@
-// Reviews the record of a run that has ended, against SPEC.md and NOTES.md. It shares no code with
-// the engine, so that one slip can't change both.
-import ./history { Event }
-import ./plans { Step }
-import ./simulator
+// Checks the record of a run that has ended against SPEC.md and NOTES.md, for any scene that ends
+// one. It shares no code with the engine, so that one slip can't change both.
+import /src/history { Event }
+import /src/plans { Step }
+import /src/simulator
 
 // How an attempt is told: the kinds of event for its beginning, its success and its failure.
 data Kinds { began: history.Kind, succeeded: history.Kind, failed: history.Kind }
@@ -26,7 +26,7 @@ pub fn steps_with(events: [Event], kind: history.Kind) -> List<Text> {
 }
 
 // `cast` has the host for each role.
-pub fn review(events: [Event], steps: [Step], cast: Map<Text, Text>, starter: Str) {
+pub fn check_record(events: [Event], steps: [Step], cast: Map<Text, Text>, starter: Str) {
   [first, .., last] = events else panic("a run has a start and an end")
   expect first.kind == :run_started and first.engineer == starter
   expect events.count(event => event.step is none and event.kind != :aborted) == 2
