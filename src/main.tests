@@ -15,15 +15,27 @@ import server/test_db
 import ./history
 import ./names { Name }
 import ./plans { Step }
-import ./simulator { Restart, SetSetting, UnsetSetting }
+import ./simulator
 import ./scenes/helpers/engineers {
   Account, accounts_page, add_account, admin_of, disable, enable, engineer, id_of, log_in,
   signed_in,
 }
 import ./scenes/helpers/record_check { check_record, steps_with }
+import ./scenes/helpers/requests {
+  Way, abort, approve, ask_to_stop, because, expect_rejection, is_conflict, on_call, post_run,
+  refuse, rerun, run_again, run_id_of, save_runbook, set_up_host, start_run,
+}
+import ./scenes/helpers/samples {
+  action_on, counted, doomed, fails_times, gated, numbered, safe_mode, safe_mode_within, step,
+  timed, two_hosts, undoable, unhealthy,
+}
 import ./scenes/helpers/setup {
-  Written, go_down_for, hold, with_failing_writes, runs_before_reruns, runs_before_stops,
+  Written, go_down_for, hold, runs_before_reruns, runs_before_stops, with_failing_writes,
   with_old_database, with_server,
+}
+import ./scenes/helpers/views {
+  all_of, approvers_of, count_runs, events_of, expect_cause, expect_true_record, expires_at,
+  has_field, reaches, state_of, step_statuses, steps_reach, story_of, time_of,
 }
 
 with database
@@ -229,14 +241,6 @@ test "changing an admin's password ends their other sessions, and a restart does
 
 // ## Hosts
 
-fn set_up_host(by: TestClient, name: Str, behavior: Str = `{}`) {
-  expect by.put("/hosts/{name}", behavior).status() == 204
-}
-
-fn state_of(client: TestClient, host: Str) -> hosts.State {
-  json.decode<hosts.Host>(client.get("/hosts/{host}").body).state
-}
-
 test "a host is added, and then given a fault" {
   with_server(() => {
     ann = engineer("ann")
@@ -270,15 +274,6 @@ test "a host that was saved as one row keeps its state and its behavior" {
 
 // ## Runbooks
 
-// A step that sets the setting of its own name, on the host that has the role "web".
-fn step(name: Name, needs: List<Name> = []) -> Step {
-  Step { name, host: "web", action: :set(SetSetting { setting: name, value: "on" }), needs }
-}
-
-fn save_runbook(by: TestClient, steps: [Step]) -> Reply {
-  by.post("/runbooks", json.object().put("title", "Restore the site").put("steps", steps).finish())
-}
-
 test "a runbook is saved, and shown with its steps in running order" {
   with_server(() => {
     ann = engineer("ann")
@@ -291,18 +286,13 @@ test "a runbook is saved, and shown with its steps in running order" {
   })
 }
 
-fn expect_refusal(reply: Reply, code: Str, names: Str) {
-  expect reply.status() == 422 and reply.text_at("code") == code
-  expect reply.json_at("names") == names
-}
-
 test "a runbook that can't be run isn't saved, and the error names the steps at fault" {
   with_server(() => {
     ann = engineer("ann")
     cyclic = [step("a"), step("b", ["a", "d"]), step("c", ["b"]), step("d", ["c"])]
-    expect_refusal(save_runbook(ann, cyclic), "cycle", `["b","d","c"]`)
-    expect_refusal(save_runbook(ann, [step("a", ["b"])]), "unknown_step", `["b"]`)
-    expect_refusal(save_runbook(ann, [step("a"), step("a")]), "repeated_name", `["a"]`)
+    expect_rejection(save_runbook(ann, cyclic), "cycle", `["b","d","c"]`)
+    expect_rejection(save_runbook(ann, [step("a", ["b"])]), "unknown_step", `["b"]`)
+    expect_rejection(save_runbook(ann, [step("a"), step("a")]), "repeated_name", `["a"]`)
     expect save_runbook(ann, []).status() == 400
     expect ann.get("/runbooks").int_at("items.size") == 0
   })
@@ -332,31 +322,6 @@ test "a step has 1 to 1,000 attempts, a delay is at most an hour, and a runbook 
 }
 
 // ## Runs
-
-// Returns an engineer, who has set up the host web-1.
-fn on_call(behavior: Str = `{}`) -> TestClient {
-  ann = engineer("ann")
-  set_up_host(ann, "web-1", behavior)
-  ann
-}
-
-fn post_run(by: TestClient, runbook_id: Int, cast: Str = `{"web":"web-1"}`) -> Reply {
-  by.post("/runs", "\{\"runbook_id\":{runbook_id},\"hosts\":{cast}}")
-}
-
-// Returns the run's path.
-fn start_run(by: TestClient, steps: [Step], cast: Str = `{"web":"web-1"}`) -> Text {
-  "/runs/{post_run(by, save_runbook(by, steps).int_at("id"), cast).int_at("id")}"
-}
-
-fn reaches(client: TestClient, run: Str, status: Str) -> Bool {
-  becomes_true(2m, () => client.get(run).text_at("status") == status)
-}
-
-fn step_statuses(client: TestClient, run: Str) -> Text {
-  shown = client.get(run)
-  List.filled_by(shown.int_at("steps.size"), i => shown.text_at("steps.{i}.status")).join(" ")
-}
 
 test "steps run side by side on the run's hosts, each once its prerequisites have completed" {
   with_server(() => {
@@ -400,23 +365,6 @@ test "setting up a host again replaces its delay and its faults, and leaves its 
   })
 }
 
-// An action of this type, on the setting or the process that has this name.
-fn action_on(name: Name, kind: simulator.ActionType, value: Str = "on") -> simulator.Action {
-  match kind {
-    :drain => :drain
-    :undrain => :undrain
-    :restart => :restart(Restart { process: name })
-    :set => :set(SetSetting { setting: name, value })
-    :unset => :unset(UnsetSetting { setting: name })
-    :check_health => :check_health
-  }
-}
-
-// The behavior of a host that fails its next action of this type.
-fn fails_next(kind: simulator.ActionType) -> Text {
-  json.encode(simulator.Behavior { faults: [simulator.Fault { action: kind, times: 1 }] })
-}
-
 // What each action should do to its host.
 fn apply_to(edit state: hosts.State, action: simulator.Action) {
   match action {
@@ -441,7 +389,7 @@ test "each action changes its own part of its own host, and only if it succeeds"
       (at, kind) = (rng.below(2), simulator.ActionType.all[rng.below(6)])
       action = action_on(numbered(rng.below(2), 1), kind, "'{turn}\" é")
       succeeds = rng.below(4) > 0
-      set_up_host(ann, names[at], if succeeds { `{}` } else { fails_next(kind) })
+      set_up_host(ann, names[at], if succeeds { `{}` } else { fails_times(kind, 1) })
 
       cast = json.object().put("web", names[at]).finish()
       run = start_run(ann, [Step { ..step("a"), action, max_attempts: 1 }], cast)
@@ -471,7 +419,7 @@ test "no action, compensation or set-up writes again what others have left on it
     expect writes.all(count => count > 0)
 
     kind = each(simulator.ActionType.all)
-    set_up_host(ann, "web-1", fails_next(kind))
+    set_up_host(ann, "web-1", fails_times(kind, 1))
     set_up_host(ann, "db-1", unhealthy)
     later = Step { ..step("a"), action: action_on("a", kind), compensation: action_on("b", kind) }
     run = start_run(ann, [later, Step { ..doomed(["a"]), host: "db" }], json.encode(two_hosts))
@@ -495,15 +443,12 @@ test "a run needs a runbook, and a host for each of its roles" {
     ann = on_call()
     id = save_runbook(ann, [step("a")]).int_at("id")
     expect post_run(ann, id + 1).text_at("code") == "unknown_runbook"
-    expect_refusal(post_run(ann, id, `{}`), "missing_role", `["web"]`)
-    expect_refusal(post_run(ann, id, `{"web":"web-1","db":"web-1"}`), "unknown_role", `["db"]`)
-    expect_refusal(post_run(ann, id, `{"web":"web-2"}`), "unknown_host", `["web-2"]`)
+    expect_rejection(post_run(ann, id, `{}`), "missing_role", `["web"]`)
+    expect_rejection(post_run(ann, id, `{"web":"web-1","db":"web-1"}`), "unknown_role", `["db"]`)
+    expect_rejection(post_run(ann, id, `{"web":"web-2"}`), "unknown_host", `["web-2"]`)
     expect ann.get("/runs").int_at("items.size") == 0
   })
 }
-
-// A name of `size` characters, which ends with `number`.
-fn numbered(number: Int, size: Int) -> Name { number.zero_pad(size) }
 
 test "a run is started with 500 roles, though they and their hosts have the longest names" {
   with_server(() => {
@@ -534,23 +479,6 @@ test "whatever runbook is saved can be started, on whatever hosts" {
 
 // ## The record
 
-data Events is json.Json { items: List<history.Event> }
-
-fn events_of(client: TestClient, run: Str) -> List<history.Event> {
-  json.decode<Events>(client.get("{run}/events").body).items
-}
-
-// The run's events, as in "run_started ann, action_began a".
-fn story_of(client: TestClient, run: Str) -> Text {
-  events_of(client, run)
-    .map(
-      event => [Text(event.kind.name), event.step else "", event.engineer else ""]
-        .filter(word => not word.is_empty())
-        .join(" ")
-    )
-    .join(", ")
-}
-
 test "each attempt is recorded with its host and its times, and logged" {
   with_server(() => {
     ann = on_call(`{"delay_ms":10000,"faults":[{"action":"set","times":1}]}`)
@@ -577,18 +505,6 @@ test "a give-up is recorded and logged" {
     expect story_of(ann, run).ends_with("action_failed a, gave_up a, run_rolled_back")
     expect since.was_logged(`error: gave_up run=1 step="a"`)
   })
-}
-
-// Expects that the run's cause is its first event of this kind, just as the record shows it.
-fn expect_cause(client: TestClient, run: Str, kind: history.Kind) -> history.Event {
-  events = events_of(client, run)
-  at = events.find_where(event => event.kind == kind) else panic("the record has that event")
-  expect client.get(run).json_at("cause") == client.get("{run}/events").json_at("items.{at}")
-  events[at]
-}
-
-fn has_field(client: TestClient, run: Str, field: Str) -> Bool {
-  client.get(run).body.contains("\"{field}\":")
 }
 
 test "a rollback's cause is its run's first give-up, and other runs have none" {
@@ -630,12 +546,6 @@ test "the record can't be changed, even by a statement that's sent straight to t
 }
 
 // ## Gates
-
-fn gated(take inner: Step) -> Step { Step { ..inner, is_gated: true } }
-
-fn approve(by: TestClient, run: Str, name: Str) -> Reply {
-  by.post("{run}/steps/{name}/approve", "")
-}
 
 test "a run waits at a gate until a second person approves it" {
   with_server(() => {
@@ -710,17 +620,6 @@ test "when several approve at once, each gate gets one approval and its step run
 
 // ## Compensations
 
-fn undoable(take inner: Step) -> Step {
-  Step { ..copy inner, compensation: :unset(UnsetSetting { setting: inner.name }) }
-}
-
-// A step that gives up at once, on a host where health checks fail.
-fn doomed(needs: List<Name>) -> Step {
-  Step { ..step("check", needs), action: :check_health, max_attempts: 1 }
-}
-
-const unhealthy: Str = `{"faults":[{"action":"check_health"}]}`
-
 test "a give-up undoes the completed steps, last first, and leaves the hosts as they were" {
   with_server(() => {
     (ann, since) = (on_call(unhealthy), checkpoint())
@@ -789,39 +688,6 @@ test "the waits between attempts are 1, 2, 5 and 15 seconds, and then a minute e
 }
 
 // ## Stopping a run
-
-// The runbook of README.md's rehearsal.
-fn safe_mode() -> List<Step> {
-  flip = Step {
-    ..gated(step("flip", ["drain"])),
-    action: action_on("mode", :set, "safe"),
-    compensation: action_on("mode", :unset),
-  }
-
-  [
-    Step { ..step("drain"), action: :drain, compensation: :undrain },
-    flip,
-    Step { ..step("check", ["flip"]), action: :check_health },
-  ]
-}
-
-fn because(reason: Str) -> Text { json.object().put("reason", reason).finish() }
-
-fn abort(by: TestClient, run: Str, reason: Str = "Wrong host") -> Reply {
-  by.post("{run}/abort", because(reason))
-}
-
-fn refuse(by: TestClient, run: Str, name: Str, reason: Str = "Peak traffic") -> Reply {
-  by.post("{run}/steps/{name}/refuse", because(reason))
-}
-
-fn is_conflict(reply: Reply, code: Str) -> Bool {
-  reply.status() == 409 and reply.text_at("code") == code
-}
-
-fn steps_reach(client: TestClient, run: Str, statuses: Str) -> Bool {
-  becomes_true(2m, () => step_statuses(client, run) == statuses)
-}
 
 // Ann aborts a run of `safe_mode` that waits at its gate.
 fn expect_abort_at_gate(ann: TestClient, run: Str) {
@@ -988,14 +854,6 @@ test "runs that were saved before there were stops have their causes, and can be
 
 // ## Gates that expire
 
-fn timed(take inner: Step, timeout_ms: plans.GateTimeoutMs) -> Step {
-  Step { ..inner, is_gated: true, gate_timeout_ms: timeout_ms }
-}
-
-fn safe_mode_within(timeout_ms: plans.GateTimeoutMs) -> List<Step> {
-  safe_mode().map(each => if each.is_gated { timed(each, timeout_ms) } else { each })
-}
-
 test "a timeout is from a millisecond to a week, and needs a gate" {
   with_server(() => {
     ann = engineer("ann")
@@ -1009,17 +867,9 @@ test "a timeout is from a millisecond to a week, and needs a gate" {
 
     var stray = safe_mode()
     stray[0].gate_timeout_ms = 1000
-    expect_refusal(save_runbook(ann, stray), "timeout_without_gate", `["drain"]`)
+    expect_rejection(save_runbook(ann, stray), "timeout_without_gate", `["drain"]`)
     expect ann.get("/runbooks").int_at("items.size") == 2
   })
-}
-
-fn expires_at(client: TestClient, run: Str, at: Int) -> Moment {
-  json.decode<Moment>(client.get(run).json_at("steps.{at}.expires_at"))
-}
-
-fn time_of(client: TestClient, run: Str, kind: history.Kind) -> Moment {
-  events_of(client, run).first_where(event => event.kind == kind)?.at else panic("it's on record")
 }
 
 test "a gate expires if nobody answers, counting from when its prerequisite completed" {
@@ -1119,26 +969,6 @@ test "the first deadline may be that of the longer timeout" {
 }
 
 // ## Running a run again
-
-fn rerun(by: TestClient, run: Str) -> Reply { by.post("{run}/rerun", "") }
-
-// Returns the new run's path.
-fn run_again(by: TestClient, run: Str) -> Text {
-  reply = rerun(by, run)
-  expect reply.status() == 201
-  "/runs/{reply.int_at("id")}"
-}
-
-fn fails_times(kind: simulator.ActionType, times: Int) -> Text {
-  "\{\"faults\":[\{\"action\":\"{kind}\",\"times\":{times}}]}"
-}
-
-// All that's shown of a run and its record.
-fn all_of(client: TestClient, run: Str) -> Text {
-  client.get(run).body + client.get("{run}/events").body
-}
-
-fn count_runs(client: TestClient) -> Int { client.get("/runs").int_at("items.size") }
 
 // Ann starts `safe_mode` on a host that fails its next health checks, and Bo approves its gate.
 fn give_up_past_gate(ann: TestClient, bo: TestClient) -> Text {
@@ -1322,11 +1152,6 @@ test "carried approvals are in the steps' order, and stand though never used or 
       .starts_with("run_started ann, approval_carried z bo, approval_carried y root, action_began")
     check_record(events_of(ann, second), steps, two_hosts, "ann")
   })
-}
-
-// Each step's `approved_by`, with "-" for none.
-fn approvers_of(client: TestClient, run: Str) -> List<Text> {
-  json.decode<ShownRun>(client.get(run).body).steps.map(shown => shown.approved_by else "-")
 }
 
 // Ann starts a run on a host that fails its next drains. Bo approves `a`, and Cy `b`.
@@ -1608,41 +1433,6 @@ test "a server that's only waiting asks the database about twice a second" {
 }
 
 // ## Crashes and races
-
-// A host counts restarts, so this shows an action or a compensation that took effect twice.
-fn counted(name: Name, needs: List<Name> = []) -> Step {
-  Step {
-    ..step(name, needs),
-    action: :restart(Restart { process: name }),
-    compensation: :restart(Restart { process: "undo-{name}" }),
-  }
-}
-
-const two_hosts: Map<Text, Text> = Map.of_pairs([("web", "web-1"), ("db", "db-1")])
-
-// Checks the whole record of a run that Ann started, and expects it to agree with what the run
-// shows, and with what its hosts went through. Its steps have to be `counted` or `doomed`.
-fn expect_true_record(client: TestClient, run: Str, steps: [Step]) {
-  events = events_of(client, run)
-  check_record(events, steps, two_hosts, "ann")
-
-  for shown in json.decode<ShownRun>(client.get(run).body).steps {
-    own = events.filter(event => event.step == shown.name)
-    expect shown.attempts == own.count(event => event.kind == :action_began)
-    expect shown.approved_by == own.first_where(event => event.kind == :approved)?.engineer
-  }
-
-  for name in Set.of(events.filter_map(event => event.host)) {
-    there = events.filter(event => event.host == name and event.action == :restart)
-    var restarts = Map<Text, Int>()
-    for done in steps_with(there, :action_succeeded) { restarts.increment(done) }
-    for undone in steps_with(there, :compensation_succeeded) { restarts.increment("undo-{undone}") }
-    expect state_of(client, name).restarts == restarts
-  }
-}
-
-data ShownStep { name: Text, attempts: Int, approved_by: Text? }
-data ShownRun is json.Json { steps: List<ShownStep> }
 
 fn chain() -> List<Step> { [counted("a"), counted("b", ["a"]), doomed(["b"])] }
 
@@ -1939,13 +1729,6 @@ test "an expiry whose job is early by the server's clock waits for its time" {
   })
 }
 
-// Each way to stop a run of `held_chain`.
-table Way    | kind: history.Kind {
-  by_abort   | :aborted
-  by_refusal | :gate_refused
-  by_expiry  | :gate_expired
-}
-
 fn held_chain(way: Way) -> List<Step> {
   last = counted("c", ["b"])
   [
@@ -1953,14 +1736,6 @@ fn held_chain(way: Way) -> List<Step> {
     counted("b", ["a"]),
     if way == :by_expiry { timed(last, 2000) } else { gated(last) },
   ]
-}
-
-fn ask_to_stop(by: TestClient, run: Str, way: Way) -> Reply? {
-  match way {
-    :by_abort => abort(by, run)
-    :by_refusal => refuse(by, run, "c")
-    :by_expiry => none
-  }
 }
 
 fn expect_stopped_once(client: TestClient, run: Str, way: Way) {
@@ -2389,10 +2164,6 @@ fn set_up_team(name: Str) -> Customer {
     ],
     never_sees: [([second, starter, root], "select stamp from st_member")],
   }
-}
-
-fn run_id_of(run: Str) -> Int {
-  run.trim_prefix("/runs/").to_int() else panic("it's a run's path")
 }
 
 test "each route keeps to its roles" {
