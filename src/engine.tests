@@ -1,16 +1,14 @@
 import random
 import ./names { Name }
 import ./plans { Step }
+import ./scenes/helpers/samples { gated, timed }
 
 const noon = Moment.epoch() + 12h
 
+// Each of these tests' steps has a compensation, and two attempts.
 fn step(name: Name, needs: List<Name> = []) -> Step {
-  Step { name, host: "web", action: :drain, compensation: :undrain, needs, max_attempts: 2 }
+  Step { ..samples.step(name, needs), compensation: :undrain, max_attempts: 2 }
 }
-
-fn gated(take inner: Step) -> Step { Step { ..inner, is_gated: true } }
-
-fn timed(take inner: Step) -> Step { Step { ..gated(inner), gate_timeout_ms: 5_000 } }
 
 fn start(steps: [Step]) -> Run { Run(Plan(steps), "ann", noon) }
 
@@ -148,7 +146,8 @@ test "a gate that's refused never opens, and no other does" {
 }
 
 test "a timeout counts from the last prerequisite, or from the start if there's none" {
-  var run = start([step("a"), step("b"), timed(step("c", ["a", "b"])), timed(step("d"))])
+  var run =
+    start([step("a"), step("b"), timed(step("c", ["a", "b"]), 5_000), timed(step("d"), 5_000)])
   for at in 0..2 {
     expect run.expires_at(2) is none
     run.begin(attempt(at))
@@ -160,7 +159,7 @@ test "a timeout counts from the last prerequisite, or from the start if there's 
 }
 
 test "a gate can be answered until its deadline, and expires from then on" {
-  var run = start([timed(step("a")), gated(step("b"))])
+  var run = start([timed(step("a"), 5_000), gated(step("b"))])
   deadline = noon + 5s
   expect run.approve(each(0, 1), "bo", deadline) fails :stopped
   expect run.refuse(each(0, 1), "bo", deadline) fails :stopped
@@ -179,14 +178,14 @@ test "a gate can be answered until its deadline, and expires from then on" {
 }
 
 test "a gate never expires once its run is being undone" {
-  var run = start([step("bad"), timed(step("a"))])
+  var run = start([step("bad"), timed(step("a"), 5_000)])
   for number in 1..=2 { run.make(attempt(0, number), :failed) }
   expect run.expire(noon + 1h) is none and run.due_tasks().is_empty()
   expect run.approve(1, "bo", noon + 1h) fails :given_up
 }
 
 test "a rerun keeps others' approvals after a give-up, and none after a stop that came first" {
-  var run = start([step("bad"), timed(step("a")), timed(step("b")), gated(step("c"))])
+  var run = start([step("bad"), timed(step("a"), 5_000), timed(step("b"), 5_000), gated(step("c"))])
   run.approve(1, "bo", noon)
   run.approve(2, "cy", noon)
   run.make(attempt(0), :failed)
@@ -203,7 +202,7 @@ test "a rerun keeps others' approvals after a give-up, and none after a stop tha
 }
 
 test "a gate whose approver is disabled waits in a rerun, and its timeout counts afresh" {
-  var run = start([step("bad"), timed(step("a")), timed(step("b"))])
+  var run = start([step("bad"), timed(step("a"), 5_000), timed(step("b"), 5_000)])
   run.approve(1, "bo", noon)
   run.approve(2, "cy", noon)
   for number in 1..=2 { run.make(attempt(0, number), :failed) }
@@ -246,7 +245,7 @@ fn steps_of(shapes: [Shape], may_stop: Bool) -> List<Step> {
       if ((shape.needs >> i) & 1) == 1 { next.needs.push("s{i}") }
     }
 
-    if may_stop and shape.is_gated and shape.has_timeout { next = timed(next) }
+    if may_stop and shape.is_gated and shape.has_timeout { next = timed(next, 5_000) }
     if not shape.has_compensation { next.compensation = none }
     steps.push(next)
   }

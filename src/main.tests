@@ -120,8 +120,7 @@ test "an admin finds an engineer by their name, and shuts out just them" {
     expect leaver.get("/runs").status() == 200
 
     var page = accounts_page(root)
-    found = page.items.first_where(account => account.name == name) else panic("they're listed")
-    expect root.post("/engineers/{found.id}/disable", "").status() == 204
+    disable(root, name)
     expect leaver.get("/runs").status() == 401
 
     page.items[2].disabled = true
@@ -132,13 +131,12 @@ test "an admin finds an engineer by their name, and shuts out just them" {
 test "neither a name that's taken nor a restart changes the list" {
   with_server(() => {
     root = admin_of(["zoe", "ann", "Bo Li"])
-    expect root.post("/engineers/{accounts_page(root).items[2].id}/disable", "").status() == 204
+    disable(root, "ann")
     page = accounts_page(root)
     expect add_account(root, "ANN").status() == 409
     expect accounts_page(root) == page
 
-    kill()
-    start([])
+    go_down_for(0s)
     expect accounts_page(root) == page
   })
 }
@@ -232,8 +230,7 @@ test "changing an admin's password ends their other sessions, and a restart does
     expect renewed.get("/engineers").status() == 200
 
     // ADMIN_PASSWORD is still the old one.
-    kill()
-    start([])
+    go_down_for(0s)
     expect log_in("root", "a long phrase of root").status() == 401
     expect log_in("root", "known to those who stay").status() == 200
   })
@@ -578,17 +575,13 @@ test "an admin can't approve their own run either" {
 
 test "an approval stands, and a run goes on, once their engineers' accounts are disabled" {
   with_server(() => {
-    root = signed_in("root")
-    ids = ["ann", "bo"].map(name => add_account(root, name).text_at("id"))
+    root = admin_of(["ann", "bo"])
     (ann, bo) = (signed_in("ann"), signed_in("bo"))
     set_up_host(ann, "web-1", `{"delay_ms":10000}`)
     run = start_run(ann, [step("a"), gated(step("b", ["a"])), gated(step("c", ["b"]))])
     expect approve(bo, run, "b").status() == 204
 
-    for id in ids {
-      expect root.post("/engineers/{id}/disable", "").status() == 204
-    }
-
+    for name in ["ann", "bo"] { disable(root, name) }
     expect step_statuses(root, run) == "running waiting waiting"
     expect reaches(root, run, "awaiting_approval")
     expect step_statuses(root, run) == "completed completed awaiting_approval"
@@ -913,9 +906,7 @@ test "a gate's time goes on while the server is down" {
     (ann, bo) = (on_call(), engineer("bo"))
     run = start_run(ann, safe_mode_within(5000))
     expect reaches(ann, run, "awaiting_approval")
-    kill()
-    wait(10s)
-    start([])
+    go_down_for(10s)
     expect is_conflict(approve(bo, run, "flip"), "stopped")
     expect reaches(ann, run, "rolled_back") and not state_of(ann, "web-1").is_drained
     events = events_of(ann, run)
@@ -1132,11 +1123,8 @@ test "whoever reruns a run loses the approvals that they gave it, and can't give
 
 test "carried approvals are in the steps' order, and stand though never used or their giver then goes" {
   with_server(() => {
-    (ann, root) = (
-      on_call(`{"delay_ms":3000,"faults":[{"action":"check_health","times":1}]}`),
-      signed_in("root"),
-    )
-    id = add_account(root, "bo").text_at("id")
+    ann = on_call(`{"delay_ms":3000,"faults":[{"action":"check_health","times":1}]}`)
+    root = admin_of(["bo"])
     steps = [timed(step("y", ["z"]), 1000), timed(step("z", ["check"]), 1000), doomed([])]
     first = start_run(ann, steps)
     expect approve(root, first, "y").status() == 204
@@ -1144,7 +1132,7 @@ test "carried approvals are in the steps' order, and stand though never used or 
     expect reaches(ann, first, "rolled_back")
 
     second = run_again(ann, first)
-    expect root.post("/engineers/{id}/disable", "").status() == 204
+    disable(root, "bo")
     expect is_conflict(refuse(root, second, "z"), "already_approved")
     expect consistently(8s, () => not has_field(ann, second, "expires_at"))
     expect reaches(ann, second, "succeeded")
@@ -1479,8 +1467,7 @@ test "a run goes on wherever the server is killed" {
     run = start_run(ann, chain())
     wait(1s * each(0..6) + 300ms)
     expect ann.get(run).text_at("status") is "running" | "rolling_back"
-    kill()
-    start([])
+    go_down_for(0s)
     expect_undone_once(ann, run)
   })
 }
@@ -1560,8 +1547,7 @@ test "a run with a gate, retries and steps side by side goes on wherever the ser
     expect approve(root, run, "c").status() == 204
     wait(1s * each(0..11) + 300ms)
     expect ann.get(run).text_at("status") is "running" | "rolling_back"
-    kill()
-    start([])
+    go_down_for(0s)
     expect_branching_undone(ann, run)
   })
 }
@@ -1573,8 +1559,7 @@ test "a crash costs a step no attempt" {
     for _ in 0..3 {
       wait(5s)
       expect step_statuses(ann, run) == "running"
-      kill()
-      start([])
+      go_down_for(0s)
     }
 
     expect reaches(ann, run, "succeeded")
@@ -1692,9 +1677,7 @@ test "after an outage, an overdue gate expires before any step ends or is tried 
     run = start_run(ann, steps, json.encode(two_hosts))
     doing = if is_retrying { "retrying" } else { "running" }
     expect steps_reach(ann, run, "{doing} awaiting_approval awaiting_approval")
-    kill()
-    wait(10s)
-    start([])
+    go_down_for(10s)
 
     expect reaches(ann, run, "rolled_back")
     expect_true_record(ann, run, steps)
@@ -1777,8 +1760,7 @@ test "a stopped run is undone wherever the server is killed" {
     expect reaches(ann, run, "rolling_back")
     wait(500ms * each(0..4))
     expect ann.get(run).text_at("status") == "rolling_back"
-    kill()
-    start([])
+    go_down_for(0s)
     expect_stopped_once(ann, run, way)
   })
 }
@@ -2138,11 +2120,11 @@ fn set_up_team(name: Str) -> Customer {
   root = signed_in("root")
   (starter, second) = (engineer("{name}-starter"), engineer("{name}-second"))
   leaver = "{name}-leaver"
-  leaver_id = add_account(root, leaver).text_at("id")
+  expect add_account(root, leaver).status() == 201
   change =
     json.object().put("old_password", "a long phrase of {leaver}").put("password", "their own")
   disabled = as_user(leaver).with_login(signed_in(leaver).post("/password", change.finish()))
-  expect root.post("/engineers/{leaver_id}/disable", "").status() == 204
+  disable(root, leaver)
 
   for host in two_hosts.values() { set_up_host(starter, host) }
   steps = [gated(step("a")), timed(Step { ..step("b"), host: "db" }, 604_800_000)]

@@ -1,6 +1,4 @@
-fn step(name: Name, needs: List<Name> = []) -> Step {
-  Step { name, host: "web", action: :drain, needs }
-}
+import ./scenes/helpers/samples { step }
 
 test "a step may be written before those that it needs" {
   plan = Plan([step("c", ["b", "a"]), step("b", ["a"]), step("a")])
