@@ -17,8 +17,7 @@ import ./names { Name }
 import ./plans { Step }
 import ./simulator
 import ./scenes/helpers/engineers {
-  Account, accounts_page, add_account, admin_of, disable, enable, engineer, id_of, log_in,
-  signed_in,
+  accounts_page, add_account, admin_of, disable, enable, engineer, id_of, log_in, signed_in,
 }
 import ./scenes/helpers/record_check { check_record, steps_with }
 import ./scenes/helpers/requests {
@@ -33,208 +32,16 @@ import ./scenes/helpers/setup {
   Written, go_down_for, hold, runs_before_reruns, runs_before_stops, with_failing_writes,
   with_old_database, with_server,
 }
+import ./scenes/helpers/stories {
+  branching, expect_branching_undone, expect_carried_through, give_up_before_gates,
+  give_up_past_gate, on_call_for_branching,
+}
 import ./scenes/helpers/views {
   all_of, approvers_of, count_runs, events_of, expect_cause, expect_true_record, expires_at,
   has_field, reaches, state_of, step_statuses, steps_reach, story_of, time_of,
 }
 
 with database
-
-// ## Accounts
-
-test "the first admin logs in, but only with their password" {
-  with_server(() => {
-    expect log_in("root", "a guess at it").status() == 401
-    expect not log_in("root", "a long phrase of root").text_at("token").is_empty()
-  })
-}
-
-test "only an admin adds an engineer" {
-  with_server(() => {
-    ann = engineer("ann")
-    expect add_account(ann, "puppet").status() == 403
-    expect add_account(anonymous(), "puppet").status() == 401
-    expect add_account(signed_in("root"), "ann").status() == 409
-  })
-}
-
-test "an engineer replaces the password that the admin gave them, and logs out" {
-  with_server(() => {
-    change = `{"old_password":"a long phrase of ann","password":"known to her alone"}`
-    expect engineer("ann").post("/password", change).status() == 200
-    expect log_in("ann", "a long phrase of ann").status() == 401
-
-    ann = as_user("ann").with_login(log_in("ann", "known to her alone"))
-    expect ann.post("/logout", "").status() == 204
-    expect ann.post("/logout", "").status() == 401
-  })
-}
-
-test "an engineer whom an admin disables is shut out" {
-  with_server(() => {
-    id = add_account(signed_in("root"), "ann").text_at("id")
-    ann = signed_in("ann")
-    expect engineer("bo").post("/engineers/{id}/disable", "").status() == 403
-    expect signed_in("root").post("/engineers/{id}/disable", "").status() == 204
-    expect ann.post("/logout", "").status() == 401
-    expect log_in("ann", "a long phrase of ann").status() == 403
-  })
-}
-
-// ## The list of accounts
-
-test "a new server lists just its admin" {
-  with_server(() => {
-    id = log_in("root", "a long phrase of root").text_at("id")
-    only_root = Account { id, name: "root", role: 1, disabled: false }
-    expect signed_in("root").get("/engineers").body == "\{\"items\":[{json.encode(only_root)}]}"
-  })
-}
-
-test "accounts are listed in the order that they were added, as adding them showed them" {
-  with_server(() => {
-    root = signed_in("root")
-    added = ["zoe", "ann", "Bo Li"].map(name => {
-      Account { id: add_account(root, name).text_at("id"), name, role: 0, disabled: false }
-    })
-
-    page = accounts_page(root)
-    expect page.names() == ["root", "zoe", "ann", "Bo Li"] and page.items[1..] == added
-  })
-}
-
-test "only an admin sees the list" {
-  with_server(() => {
-    path = each("/engineers", "/engineers?after=junk")
-    expect engineer("ann").get(path).status() == 403
-    expect anonymous().get(path).status() == 401
-  })
-}
-
-// The library takes a name with an @ for an unconfirmed address, which its search by name skips.
-test "an admin finds an engineer by their name, and shuts out just them" {
-  with_server(() => {
-    name = each("ann", "Ann Ünal", "ann@example.com")
-    root = admin_of(["zoe", name, "Bo Li"])
-    leaver = signed_in(name)
-    expect leaver.get("/runs").status() == 200
-
-    var page = accounts_page(root)
-    disable(root, name)
-    expect leaver.get("/runs").status() == 401
-
-    page.items[2].disabled = true
-    expect accounts_page(root) == page
-  })
-}
-
-test "neither a name that's taken nor a restart changes the list" {
-  with_server(() => {
-    root = admin_of(["zoe", "ann", "Bo Li"])
-    disable(root, "ann")
-    page = accounts_page(root)
-    expect add_account(root, "ANN").status() == 409
-    expect accounts_page(root) == page
-
-    go_down_for(0s)
-    expect accounts_page(root) == page
-  })
-}
-
-test "the list comes in pages of 100, with a next only if there are more" {
-  set_time_limit(2m)
-  with_server(() => {
-    root = admin_of(["zoe", "ann", "Bo Li"])
-    var names: List<Text> = ["root", "zoe", "ann", "Bo Li"]
-    for i in 1..=150 {
-      expect add_account(root, "e{i}").status() == 201
-      names.push("e{i}")
-      if names.size is 100 | 101 {
-        expect (accounts_page(root).next is none) == (names.size == 100)
-      }
-    }
-
-    first = accounts_page(root)
-    expect first.names() == names[..100] and first.items[99].name == "e96"
-    second = accounts_page(root, "?after={first.next else panic("there are more")}")
-    expect second.names() == names[100..] and second.items.size == 54 and second.next is none
-  })
-}
-
-test "the list of accounts takes and refuses the same queries as the list of hosts" {
-  with_server(() => {
-    root = admin_of(["ann"])
-    for (query, status) in [
-      ("after=junk", 400),
-      ("after=root", 400),
-      ("after=m{"0".repeat(32)}", 400),
-      ("after=%00", 400),
-      ("after=%ff", 400),
-      ("after=", 200),
-      ("limit=0", 400),
-      ("limit=100", 200),
-      ("limit=101", 400),
-    ] {
-      for list in ["/engineers", "/hosts"] { expect root.get("{list}?{query}").status() == status }
-    }
-
-    expect accounts_page(root, "?limit=1").names() == ["root"]
-  })
-}
-
-test "accounts that are added or disabled while the list is read don't push another off it" {
-  with_server(() => {
-    root = admin_of(["zoe", "ann"])
-    zoe = accounts_page(root).items[1].id
-    first = accounts_page(root, "?limit=2")
-    rest = "?after={first.next else panic("there are more")}"
-    (_, _, during) = simulate(only: [], () => {
-      tasks.all(
-        () => tasks.map(["al", "bo"], name => add_account(root, name).status()),
-        () => root.post("/engineers/{zoe}/disable", "").status(),
-        () => accounts_page(root, rest).names(),
-      )
-    })
-
-    expect during.first() == "ann"
-    expect accounts_page(root).items[1].disabled
-    expect accounts_page(root, rest).names().sorted() == ["al", "ann", "bo"]
-  })
-}
-
-// ## When someone knew an admin's password
-
-test "an admin can't be disabled, by themselves or by another admin" {
-  with_server(() => {
-    kill()
-    start(["ADMIN_NAME=deputy", "ADMIN_PASSWORD=a long phrase of deputy"])
-    root = signed_in("root")
-    page = accounts_page(root)
-    expect page.names() == ["root", "deputy"]
-    for admin in page.items {
-      expect admin.role == 1 and root.post("/engineers/{admin.id}/disable", "").status() == 403
-    }
-
-    expect accounts_page(signed_in("deputy")) == page
-  })
-}
-
-test "changing an admin's password ends their other sessions, and a restart doesn't undo it" {
-  with_server(() => {
-    (first, second) = (signed_in("root"), signed_in("root"))
-    expect second.get("/engineers").status() == 200
-
-    change = `{"old_password":"a long phrase of root","password":"known to those who stay"}`
-    renewed = as_user("root").with_login(first.post("/password", change))
-    expect second.get("/engineers").status() == 401
-    expect renewed.get("/engineers").status() == 200
-
-    // ADMIN_PASSWORD is still the old one.
-    go_down_for(0s)
-    expect log_in("root", "a long phrase of root").status() == 401
-    expect log_in("root", "known to those who stay").status() == 200
-  })
-}
 
 // ## Hosts
 
@@ -961,14 +768,6 @@ test "the first deadline may be that of the longer timeout" {
 
 // ## Running a run again
 
-// Ann starts `safe_mode` on a host that fails its next health checks, and Bo approves its gate.
-fn give_up_past_gate(ann: TestClient, bo: TestClient) -> Text {
-  run = start_run(ann, safe_mode())
-  expect approve(bo, run, "flip").status() == 204 and reaches(ann, run, "rolled_back")
-  expect expect_cause(ann, run, :gave_up).step == "check"
-  run
-}
-
 test "a rerun has the same runbook and hosts, its own starter, and all its attempts" {
   with_server(() => {
     (ann, cy) = (on_call(), engineer("cy"))
@@ -1039,20 +838,6 @@ test "a gate that expired has all its time again in a rerun, and may expire agai
     expect reaches(ann, second, "rolled_back")
     expect story_of(ann, second) == "run_started ann, gate_expired a, run_rolled_back"
   })
-}
-
-// Expects that Ann's rerun of `first` has gone through on Bo's approval, with no further request.
-fn expect_carried_through(client: TestClient, first: Str, second: Str) {
-  expect reaches(client, second, "succeeded")
-  run = client.get(second)
-  expect run.int_at("rerun_of") == run_id_of(first) and run.text_at("steps.1.approved_by") == "bo"
-  for i in 0..3 { expect run.int_at("steps.{i}.attempts") == 1 }
-  expect story_of(client, second)
-    .starts_with("run_started ann, approval_carried flip bo, action_began drain")
-  expect steps_with(events_of(client, second), :approved).is_empty()
-  check_record(events_of(client, second), safe_mode(), two_hosts, "ann")
-  expect client.get("/hosts/web-1").json_at("state")
-    == `{"is_drained":true,"settings":{"mode":"safe"},"restarts":{}}`
 }
 
 test "after a give-up, an approval carries over, and is recorded and logged" {
@@ -1142,15 +927,6 @@ test "carried approvals are in the steps' order, and stand though never used or 
   })
 }
 
-// Ann starts a run on a host that fails its next drains. Bo approves `a`, and Cy `b`.
-fn give_up_before_gates(ann: TestClient, bo: TestClient, cy: TestClient) -> Text {
-  drain = Step { ..step("drain"), action: :drain }
-  run = start_run(ann, [drain, gated(step("a", ["drain"])), gated(step("b", ["drain"]))])
-  expect approve(bo, run, "a").status() == 204 and approve(cy, run, "b").status() == 204
-  expect reaches(ann, run, "rolled_back")
-  run
-}
-
 test "a disabled engineer's approval doesn't carry over, and its gate waits" {
   with_server(() => {
     (ann, bo, cy) = (on_call(fails_times(:drain, 3)), engineer("bo"), engineer("cy"))
@@ -1185,39 +961,6 @@ test "the database refuses to let a rerun's list of the disabled differ from the
       expect db.execute("delete from disabled_engineer") fails e
         and e.log_tag() == "disabled_are_listed"
     }
-  })
-}
-
-test "an admin enables an engineer, who logs in afresh and approves the gate that waited" {
-  with_server(() => {
-    (ann, bo, cy) = (on_call(fails_times(:drain, 3)), engineer("bo"), engineer("cy"))
-    (root, first) = (signed_in("root"), give_up_before_gates(ann, bo, cy))
-    listed = accounts_page(root)
-    disable(root, "bo")
-    second = run_again(ann, first)
-
-    path = "/engineers/{id_of(root, "bo")}/enable"
-    expect ann.post(path, "").status() == 403 and anonymous().post(path, "").status() == 401
-    expect log_in("bo", "a long phrase of bo").status() == 403
-    for unknown in ["bo", "m{"0".repeat(32)}"] {
-      expect root.post("/engineers/{unknown}/enable", "").status() == 404
-    }
-
-    for _ in 0..2 { expect root.post(path, "").status() == 204 }
-    expect accounts_page(root) == listed and bo.get("/runs").status() == 401
-
-    back = signed_in("bo")
-    expect steps_reach(ann, second, "completed awaiting_approval completed")
-    expect approve(back, second, "a").status() == 204 and reaches(ann, second, "succeeded")
-  })
-}
-
-test "enabling an account that isn't disabled changes nothing, even if it's an admin's" {
-  with_server(() => {
-    (ann, root) = (engineer("ann"), signed_in("root"))
-    listed = accounts_page(root)
-    enable(root, each("ann", "root"))
-    expect accounts_page(root) == listed and ann.get("/runs").status() == 200
   })
 }
 
@@ -1470,33 +1213,6 @@ test "a run goes on wherever the server is killed" {
     go_down_for(0s)
     expect_undone_once(ann, run)
   })
-}
-
-// a and b run side by side. The first attempt at a fails, as does the first to undo b. c needs both
-// and has a gate, and the check that follows it gives up.
-fn branching() -> List<Step> {
-  b = Step { ..counted("b"), host: "db", action: :drain }
-  [counted("a"), b, gated(counted("c", ["a", "b"])), doomed(["c"])]
-}
-
-// Returns Ann, who has set up the hosts for `branching`.
-fn on_call_for_branching(delay_ms: Int) -> TestClient {
-  fails_once = `{"action":"restart","times":1}`
-  ann = on_call(
-    "\{\"delay_ms\":{delay_ms},\"faults\":[{fails_once},\{\"action\":\"check_health\"}]}"
-  )
-  set_up_host(ann, "db-1", "\{\"delay_ms\":{delay_ms},\"faults\":[{fails_once}]}")
-  ann
-}
-
-fn expect_branching_undone(client: TestClient, run: Str) {
-  expect reaches(client, run, "rolled_back")
-  expect_true_record(client, run, branching())
-  events = events_of(client, run)
-  expect steps_with(events, :approved) == ["c"]
-  expect steps_with(events, :action_failed) == ["a", "check"]
-  expect steps_with(events, :compensation_failed) == ["b"]
-  expect steps_with(events, :compensation_succeeded).sorted() == ["a", "b", "c"]
 }
 
 test "each event after a run's start is logged once, with its run and its step" {
