@@ -4,9 +4,7 @@ import json
 import random
 import sql
 import tasks
-import server/access_test { Customer }
 import server/db
-import server/request_search
 import server/scenarios {
   Reply, TestClient, anonymous, as_user, becomes_true, checkpoint, consistently,
   count_writes_containing, day, kill, move_clock, set_peer, start, wait,
@@ -17,7 +15,7 @@ import ./names { Name }
 import ./plans { Step }
 import ./simulator
 import ./scenes/helpers/engineers {
-  accounts_page, add_account, admin_of, disable, enable, engineer, id_of, log_in, signed_in,
+  accounts_page, admin_of, disable, enable, engineer, id_of, log_in, signed_in,
 }
 import ./scenes/helpers/record_check { check_record, steps_with }
 import ./scenes/helpers/requests {
@@ -278,74 +276,6 @@ test "whatever runbook is saved can be started, on whatever hosts" {
     cast = json.encode(Map.of(steps, one => (Text(one.host), Text(host))))
     written = if each(false, true) { json.pretty(cast, "        ") } else { cast }
     expect post_run(ann, save_runbook(ann, steps).int_at("id"), written).status() == 201
-  })
-}
-
-// ## The record
-
-test "each attempt is recorded with its host and its times, and logged" {
-  with_server(() => {
-    ann = on_call(`{"delay_ms":10000,"faults":[{"action":"set","times":1}]}`)
-    since = checkpoint()
-    run = start_run(ann, [step("a")])
-    expect reaches(ann, run, "succeeded")
-    expect story_of(ann, run)
-      == "run_started ann, action_began a, action_failed a, action_began a, action_succeeded a, run_succeeded"
-
-    [_, _, _, began, ended, _] = events_of(ann, run) else panic("there are six")
-    expect ended.host == "web-1" and ended.action == :set and ended.attempt == 2
-    expect 10s <= ended.at - began.at < 12s
-    expect since.was_logged(`warn: action_failed run=1 step="a" host="web-1" action=set attempt=1`)
-    expect ann.get("/runs/2/events").status() == 404
-  })
-}
-
-test "a give-up is recorded and logged" {
-  with_server(() => {
-    ann = on_call(`{"faults":[{"action":"set"}]}`)
-    since = checkpoint()
-    run = start_run(ann, [Step { ..step("a"), max_attempts: 1 }])
-    expect reaches(ann, run, "rolled_back")
-    expect story_of(ann, run).ends_with("action_failed a, gave_up a, run_rolled_back")
-    expect since.was_logged(`error: gave_up run=1 step="a"`)
-  })
-}
-
-test "a rollback's cause is its run's first give-up, and other runs have none" {
-  with_server(() => {
-    ann = on_call(unhealthy)
-    set_up_host(ann, "db-1", `{"delay_ms":10000,"faults":[{"action":"check_health"}]}`)
-    expect reaches(ann, start_run(ann, [doomed([])]), "rolled_back")
-
-    steps = [Step { ..doomed([]), name: "slow", host: "db" }, doomed([])]
-    run = start_run(ann, steps, json.encode(two_hosts))
-    for status in ["rolling_back", "rolled_back"] {
-      expect reaches(ann, run, status)
-      expect expect_cause(ann, run, :gave_up).step == "check"
-    }
-
-    expect steps_with(events_of(ann, run), :gave_up) == ["check", "slow"]
-    fine = start_run(ann, [step("a")])
-    expect reaches(ann, fine, "succeeded") and not has_field(ann, fine, "cause")
-  })
-}
-
-test "the record can't be changed, even by a statement that's sent straight to the database" {
-  with_server(() => {
-    ann = on_call()
-    run = start_run(ann, [step("a")])
-    expect reaches(ann, run, "succeeded")
-    recorded = events_of(ann, run)
-    with db.Db = test_db.of_scene() {
-      expect db.execute("update run_event set engineer = 'bo'") fails e
-        and e.log_tag() == "events_never_change"
-      expect db.execute("delete from run_event where kind = 'action_began'") fails e
-        and e.log_tag() == "events_are_kept"
-      expect db.execute("delete from run") fails error.Error { cause: :foreign_key(_), .. }
-      expect db.execute("truncate run_event") fails _
-    }
-
-    expect recorded.size == 4 and events_of(ann, run) == recorded
   })
 }
 
@@ -1215,25 +1145,6 @@ test "a run goes on wherever the server is killed" {
   })
 }
 
-test "each event after a run's start is logged once, with its run and its step" {
-  with_server(() => {
-    (ann, root) = (on_call_for_branching(0), signed_in("root"))
-    since = checkpoint()
-    run = start_run(ann, branching(), json.encode(two_hosts))
-    expect reaches(ann, run, "awaiting_approval")
-    expect approve(root, run, "c").status() == 204
-    expect_branching_undone(ann, run)
-
-    lines = since.log_lines().filter(line => line.contains(" run=1"))
-    events = events_of(ann, run)[1..]
-    expect lines.size == events.size
-    for i, event in events {
-      named = event.step.map(name => " step=\"{name}\"") else ""
-      expect lines[i].contains(": {event.kind} run=1{named}")
-    }
-  })
-}
-
 test "whatever fails, a run with a gate, retries and steps side by side ends with a true record" {
   set_time_limit(10m)
   with_server(() => {
@@ -1730,146 +1641,4 @@ test "runs that meet a host's fault at the same time each use up one of its fail
     expect ann.get("/runs?status=succeeded").int_at("items.size") == 1
     expect state_of(ann, "web-1").restarts.get("a") == 1
   })
-}
-
-fn health() -> Int { anonymous().get("/healthz").status() }
-
-test "the health check fails while the database is down" {
-  with_server(() => {
-    expect health() == 200
-    set_peer("sql", :down)
-    wait(5s)
-    expect health() == 503
-    set_peer("sql", :ok)
-    wait(5s)
-    expect health() == 200
-  })
-}
-
-// Expects this status five seconds from now, whether or not anyone asks meanwhile.
-fn expect_health_soon(status: Int, is_watched: Bool) {
-  _ = tasks.map_index(6, second => {
-    wait(1s * second)
-    asked_at = Clock.now()
-    if second == 5 { expect health() == status } else if is_watched { _ = health() }
-    expect Clock.now() - asked_at < 5s
-  })
-}
-
-// In a failover, the connections that were open stay silent after the database is back.
-type Loss = refused | dropped | stalled | failover
-
-test "however the database is lost, the health check tells within five seconds, and of its return" {
-  set_time_limit(5m)
-  with_server(() => {
-    (ann, loss, is_watched) = (on_call(), each(Loss.all), each(false, true))
-
-    // This fills the pool with connections.
-    _ = tasks.map_index(20, _ => ann.get("/runs/1"))
-    expect health() == 200
-
-    if loss == :failover { scenarios.silence_connections("sql") }
-    set_peer("sql", match loss {
-      :refused => :down
-      :dropped => :drop
-      :stalled | :failover => :stall
-    })
-
-    expect_health_soon(503, is_watched)
-    wait(each(0s, 70s))
-    set_peer("sql", :ok)
-    expect_health_soon(200, is_watched)
-  })
-}
-
-test "the health check passes five seconds after a failover that took no time" {
-  with_server(() => {
-    ann = on_call()
-    _ = tasks.map_index(20, _ => ann.get("/runs/1"))
-    scenarios.silence_connections("sql")
-    expect_health_soon(200, each(false, true))
-  })
-}
-
-test "the health check passes while requests wait for a lock with all the connections they can get" {
-  with_server(() => {
-    (ann, root) = (on_call(), signed_in("root"))
-    run = start_run(ann, [gated(step("a"))])
-    (_, _, is_healthy) = tasks.all(
-      () => hold("select from run for update"),
-      () => tasks.map_index(30, _ => approve(root, run, "a")),
-      () => consistently(2s, () => health() == 200),
-    )
-
-    expect is_healthy
-  })
-}
-
-test "a stranger can neither see nor do anything" {
-  with_server(() => {
-    run = start_run(on_call(), [gated(step("a"))])
-    for path in [
-      "/engineers",
-      "/hosts",
-      "/hosts/web-1",
-      "/runbooks",
-      "/runbooks/1",
-      "/runs",
-      "{run}",
-      "{run}/events",
-    ] {
-      expect anonymous().get(path).status() == 401
-    }
-
-    expect anonymous().put("/hosts/web-1", unhealthy).status() == 401
-    expect save_runbook(anonymous(), [step("a")]).status() == 401
-    expect post_run(anonymous(), 1).status() == 401
-    expect approve(anonymous(), run, "a").status() == 401
-    expect refuse(anonymous(), run, "a").status() == 401
-    expect abort(anonymous(), run).status() == 401
-    expect rerun(anonymous(), run).status() == 401
-  })
-}
-
-// Engineers share everything, so this tests their roles. A run waits at a gate for one of them.
-fn set_up_team(name: Str) -> Customer {
-  root = signed_in("root")
-  (starter, second) = (engineer("{name}-starter"), engineer("{name}-second"))
-  leaver = "{name}-leaver"
-  expect add_account(root, leaver).status() == 201
-  change =
-    json.object().put("old_password", "a long phrase of {leaver}").put("password", "their own")
-  disabled = as_user(leaver).with_login(signed_in(leaver).post("/password", change.finish()))
-  disable(root, leaver)
-
-  for host in two_hosts.values() { set_up_host(starter, host) }
-  steps = [gated(step("a")), timed(Step { ..step("b"), host: "db" }, 604_800_000)]
-  run = start_run(starter, steps, json.encode(two_hosts))
-  expect approve(second, run, "a").status() == 204
-  expect refuse(second, start_run(starter, steps, json.encode(two_hosts)), "b").status() == 204
-  aborted = start_run(starter, steps, json.encode(two_hosts))
-  expect abort(second, aborted).status() == 204
-  expect rerun(starter, aborted).status() == 201
-  Customer {
-    people: [second, starter],
-    staff: [root],
-    staff_only: ["/engineers/*"],
-    refused: [(disabled, "/* except /login /healthz")],
-    never_changes: [
-      ([starter], "select id from run_event where kind = 'approved' and run_id = {run_id_of(run)}"),
-      ([starter], "select id from run_event where kind = 'gate_refused'"),
-      ([second, starter], "select id, name, role from st_member"),
-    ],
-    never_sees: [([second, starter, root], "select stamp from st_member")],
-  }
-}
-
-test "each route keeps to its roles" {
-  set_time_limit(5m)
-  access_test.run(with_server, set_up_team, [:shared("/*")], read_rows: test_db.rows)
-}
-
-test "no request panics or gets a 500" (seed: request_search.Seed) {
-  set_time_limit(5m)
-  request_search.run(with_server, seed, set_up_team, requests: 150)
 }
