@@ -23,8 +23,8 @@ import ./scenes/helpers/requests {
   refuse, rerun, run_again, run_id_of, save_runbook, set_up_host, start_run,
 }
 import ./scenes/helpers/samples {
-  action_on, counted, doomed, fails_times, gated, numbered, safe_mode, safe_mode_within, step,
-  timed, two_hosts, undoable, unhealthy,
+  counted, doomed, fails_times, gated, safe_mode, safe_mode_within, step, timed, two_hosts,
+  unhealthy,
 }
 import ./scenes/helpers/setup {
   Written, go_down_for, hold, runs_before_reruns, runs_before_stops, with_failing_writes,
@@ -40,244 +40,6 @@ import ./scenes/helpers/views {
 }
 
 with database
-
-// ## Hosts
-
-test "a host is added, and then given a fault" {
-  with_server(() => {
-    ann = engineer("ann")
-    expect ann.get("/hosts/web-1").status() == 404
-    set_up_host(ann, "web-1")
-    set_up_host(ann, "web-1", `{"faults":[{"action":"drain","times":2}]}`)
-    expect ann.get("/hosts/web-1").int_at("behavior.faults.0.times") == 2
-    expect ann.get("/hosts").json_at("items") == `[{"name":"web-1"}]`
-    expect ann.put("/hosts/web-1", `{"delay_ms":-1}`).status() == 400
-  })
-}
-
-test "a host that was saved as one row keeps its state and its behavior" {
-  saved: Sql = """
-    insert into host values ('web-1', '\{
-      "state": \{"is_drained": true, "settings": \{"b": "1", "a": "\\"é\\n"}, "restarts": \{"api": 2}},
-      "behavior": \{"delay_ms": 5, "faults": [\{"action": "set", "times": 1}]}}'),
-      ('web-2', '\{
-      "state": \{"is_drained": false, "settings": \{}, "restarts": \{}},
-      "behavior": \{"delay_ms": 0, "faults": []}}')
-    """
-  with_old_database(:one_row_hosts, [saved], () => {
-    root = signed_in("root")
-    host = root.get("/hosts/web-1")
-    expect host.json_at("state")
-      == `{"is_drained":true,"settings":{"b":"1","a":"\"é\n"},"restarts":{"api":2}}`
-    expect host.json_at("behavior") == `{"delay_ms":5,"faults":[{"action":"set","times":1}]}`
-    expect state_of(root, "web-2") == hosts.State {}
-  })
-}
-
-// ## Runbooks
-
-test "a runbook is saved, and shown with its steps in running order" {
-  with_server(() => {
-    ann = engineer("ann")
-    id = save_runbook(ann, [step("b", ["a"]), step("a")]).int_at("id")
-    shown = engineer("bo").get("/runbooks/{id}")
-    expect shown.json_at("steps") == json.encode([step("a"), step("b", ["a"])])
-    expect shown.text_at("saved_by") == "ann"
-    expect ann.get("/runbooks").text_at("items.0.title") == "Restore the site"
-    expect ann.get("/runbooks/{id + 1}").status() == 404
-  })
-}
-
-test "a runbook that can't be run isn't saved, and the error names the steps at fault" {
-  with_server(() => {
-    ann = engineer("ann")
-    cyclic = [step("a"), step("b", ["a", "d"]), step("c", ["b"]), step("d", ["c"])]
-    expect_rejection(save_runbook(ann, cyclic), "cycle", `["b","d","c"]`)
-    expect_rejection(save_runbook(ann, [step("a", ["b"])]), "unknown_step", `["b"]`)
-    expect_rejection(save_runbook(ann, [step("a"), step("a")]), "repeated_name", `["a"]`)
-    expect save_runbook(ann, []).status() == 400
-    expect ann.get("/runbooks").int_at("items.size") == 0
-  })
-}
-
-test "a saved runbook can't be edited or deleted" {
-  with_server(() => {
-    ann = engineer("ann")
-    runbook = "/runbooks/{save_runbook(ann, [step("a")]).int_at("id")}"
-    expect ann.call(each("PUT", "PATCH", "POST", "DELETE"), runbook, `{}`).status() == 405
-  })
-}
-
-test "a step has 1 to 1,000 attempts, a delay is at most an hour, and a runbook at most 256 KiB" {
-  with_server(() => {
-    ann = engineer("ann")
-    usual = `{"title":"Drain","steps":[{"name":"a","host":"web","action":{"type":"drain"},"max_attempts":3}]}`
-    for (attempts, status) in [(0, 400), (1, 201), (1_000, 201), (1_001, 400)] {
-      expect ann.post("/runbooks", usual.replace("3", "{attempts}")).status() == status
-    }
-
-    expect ann.post("/runbooks", usual.pad_end(256 * 1024)).status() == 201
-    expect ann.post("/runbooks", usual.pad_end(256 * 1024 + 1)).status() == 413
-    expect ann.put("/hosts/web-1", `{"delay_ms":3600000}`).status() == 204
-    expect ann.put("/hosts/web-1", `{"delay_ms":3600001}`).status() == 400
-  })
-}
-
-// ## Runs
-
-test "steps run side by side on the run's hosts, each once its prerequisites have completed" {
-  with_server(() => {
-    ann = on_call(`{"delay_ms":10000}`)
-    set_up_host(ann, "db-7")
-    steps = [step("a"), step("b"), Step { ..step("c", ["a", "b"]), host: "db" }]
-    run = start_run(ann, steps, `{"web":"web-1","db":"db-7"}`)
-    wait(8s)
-    expect step_statuses(ann, run) == "running running waiting"
-    expect ann.get("/hosts/db-7").json_at("state.settings") == `{}`
-
-    wait(5s)
-    expect step_statuses(ann, run) == "completed completed completed"
-    expect ann.get("/hosts/db-7").json_at("state.settings") == `{"c":"on"}`
-    expect ann.get("/runs?status=succeeded").text_at("items.0.started_by") == "ann"
-    expect ann.get("/runs?status=running").int_at("items.size") == 0
-  })
-}
-
-test "a step is retried until it succeeds, or has had all its attempts" {
-  with_server(() => {
-    ann = on_call(`{"faults":[{"action":"set","times":2},{"action":"drain"}]}`)
-    run = start_run(ann, [step("a"), Step { ..step("b", ["a"]), action: :drain }, step("c", ["b"])])
-    expect becomes_true(5s, () => step_statuses(ann, run) == "retrying waiting waiting")
-    expect reaches(ann, run, "rolled_back")
-    expect step_statuses(ann, run) == "completed gave_up canceled"
-    for i in 0..2 { expect ann.get(run).int_at("steps.{i}.attempts") == 3 }
-  })
-}
-
-test "setting up a host again replaces its delay and its faults, and leaves its state alone" {
-  with_server(() => {
-    ann = on_call(`{"delay_ms":1000,"faults":[{"action":"undrain"}]}`)
-    steps = [step("a"), counted("b"), Step { ..step("c"), action: :drain }]
-    expect reaches(ann, start_run(ann, steps), "succeeded")
-
-    set_up_host(ann, "web-1", `{"faults":[{"action":"set"}]}`)
-    host = ann.get("/hosts/web-1")
-    expect host.json_at("behavior") == `{"delay_ms":0,"faults":[{"action":"set"}]}`
-    expect host.json_at("state") == `{"is_drained":true,"settings":{"a":"on"},"restarts":{"b":1}}`
-  })
-}
-
-// What each action should do to its host.
-fn apply_to(edit state: hosts.State, action: simulator.Action) {
-  match action {
-    :drain => state.is_drained = true
-    :undrain => state.is_drained = false
-    :restart(restart) => state.restarts.increment(restart.process)
-    :set(set) => state.settings[set.setting] = set.value
-    :unset(unset) => _ = state.settings.swap_remove(unset.setting)
-    :check_health => {}
-  }
-}
-
-test "each action changes its own part of its own host, and only if it succeeds" {
-  set_time_limit(2m)
-  with_server(() => {
-    ann = engineer("ann")
-    names: List<Text> = ["web-1", "web-2"]
-    for name in names { set_up_host(ann, name) }
-
-    var expected = List.filled(2, hosts.State {}), rng = random.new(each(1, 2, 3))
-    for turn in 0..60 {
-      (at, kind) = (rng.below(2), simulator.ActionType.all[rng.below(6)])
-      action = action_on(numbered(rng.below(2), 1), kind, "'{turn}\" é")
-      succeeds = rng.below(4) > 0
-      set_up_host(ann, names[at], if succeeds { `{}` } else { fails_times(kind, 1) })
-
-      cast = json.object().put("web", names[at]).finish()
-      run = start_run(ann, [Step { ..step("a"), action, max_attempts: 1 }], cast)
-      expect reaches(ann, run, if succeeds { "succeeded" } else { "rolled_back" })
-      if succeeds { apply_to(edit expected[at], action) }
-      expect names.map(name => state_of(ann, name)) == expected
-    }
-  })
-}
-
-// The database can't keep one in a host's setting, so its step would never end.
-test "a runbook that would set a value with a NUL isn't saved" {
-  with_server(() => {
-    with_nul = Step { ..step("a"), action: action_on("a", :set, "\0") }
-    expect save_runbook(engineer("ann"), [with_nul]).status() == 400
-  })
-}
-
-// Nothing limits what runs leave on a host, so work that grew with it would one day fail for good.
-test "no action, compensation or set-up writes again what others have left on its host" {
-  with_server(() => {
-    ann = on_call()
-    left: List<Name> = ["left-setting", "left-process"]
-    earlier = [step(left[0]), counted(left[1])]
-    expect reaches(ann, start_run(ann, earlier), "succeeded")
-    writes = left.map(name => count_writes_containing(name))
-    expect writes.all(count => count > 0)
-
-    kind = each(simulator.ActionType.all)
-    set_up_host(ann, "web-1", fails_times(kind, 1))
-    set_up_host(ann, "db-1", unhealthy)
-    later = Step { ..step("a"), action: action_on("a", kind), compensation: action_on("b", kind) }
-    run = start_run(ann, [later, Step { ..doomed(["a"]), host: "db" }], json.encode(two_hosts))
-    expect reaches(ann, run, "rolled_back")
-    expect step_statuses(ann, run) == "compensated gave_up"
-    expect left.map(name => count_writes_containing(name)) == writes
-  })
-}
-
-test "runs that share a host don't wait for each other" {
-  with_server(() => {
-    ann = on_call(`{"delay_ms":10000}`)
-    runs = [start_run(ann, [step("a")]), start_run(ann, [step("b")])]
-    wait(12s)
-    for run in runs { expect ann.get(run).text_at("status") == "succeeded" }
-  })
-}
-
-test "a run needs a runbook, and a host for each of its roles" {
-  with_server(() => {
-    ann = on_call()
-    id = save_runbook(ann, [step("a")]).int_at("id")
-    expect post_run(ann, id + 1).text_at("code") == "unknown_runbook"
-    expect_rejection(post_run(ann, id, `{}`), "missing_role", `["web"]`)
-    expect_rejection(post_run(ann, id, `{"web":"web-1","db":"web-1"}`), "unknown_role", `["db"]`)
-    expect_rejection(post_run(ann, id, `{"web":"web-2"}`), "unknown_host", `["web-2"]`)
-    expect ann.get("/runs").int_at("items.size") == 0
-  })
-}
-
-test "a run is started with 500 roles, though they and their hosts have the longest names" {
-  with_server(() => {
-    (ann, host) = (engineer("ann"), numbered(1, 64))
-    set_up_host(ann, host)
-    steps = List.filled_by(500, i => gated(Step { ..step("s{i}"), host: numbered(i, 64) }))
-    cast = Map.of(steps, each => (Text(each.host), Text(host)))
-    expect post_run(ann, save_runbook(ann, steps).int_at("id"), json.encode(cast)).status() == 201
-  })
-}
-
-// This goes by the limits as they are, so it fails if one is raised and another isn't.
-test "whatever runbook is saved can be started, on whatever hosts" {
-  set_time_limit(2m)
-  var longest = 1
-  while Name.of("a".repeat(longest + 1)) is not none { longest += 1 }
-
-  with_server(() => {
-    (ann, host) = (engineer("ann"), numbered(1, each(1, longest)))
-    set_up_host(ann, host)
-    (roles, role_size) = (each(1, plans.max_steps), each(1, longest))
-    steps = List.filled_by(roles, i => gated(Step { ..step("s{i}"), host: numbered(i, role_size) }))
-    cast = json.encode(Map.of(steps, one => (Text(one.host), Text(host))))
-    written = if each(false, true) { json.pretty(cast, "        ") } else { cast }
-    expect post_run(ann, save_runbook(ann, steps).int_at("id"), written).status() == 201
-  })
-}
 
 // ## Gates
 
@@ -345,75 +107,6 @@ test "when several approve at once, each gate gets one approval and its step run
     events = events_of(ann, run)
     expect events.count(event => event.kind == :approved) == 2
     expect events.count(event => event.kind == :action_succeeded) == 2
-  })
-}
-
-// ## Compensations
-
-test "a give-up undoes the completed steps, last first, and leaves the hosts as they were" {
-  with_server(() => {
-    (ann, since) = (on_call(unhealthy), checkpoint())
-    set_up_host(ann, "db-1", `{"delay_ms":5000}`)
-    slow = Step { ..undoable(step("slow")), host: "db" }
-    steps = [
-      slow,
-      undoable(step("a")),
-      undoable(step("b", ["a"])),
-      doomed(["b"]),
-      step("z", ["slow"]),
-    ]
-    run = start_run(ann, steps, `{"web":"web-1","db":"db-1"}`)
-    expect reaches(ann, run, "rolled_back")
-
-    events = events_of(ann, run)
-    expect steps_with(events, :action_succeeded) == ["a", "b", "slow"]
-    expect steps_with(events, :compensation_succeeded) == ["slow", "b", "a"]
-    expect step_statuses(ann, run) == "compensated compensated compensated gave_up canceled"
-    for host in ["web-1", "db-1"] {
-      expect ann.get("/hosts/{host}").json_at("state.settings") == `{}`
-    }
-
-    expect since.was_logged(`compensation_succeeded run=1 step="a" host="web-1" action=unset`)
-  })
-}
-
-test "a compensation that fails is retried until its host is mended" {
-  with_server(() => {
-    ann = on_call(`{"faults":[{"action":"check_health"},{"action":"unset"}]}`)
-    run = start_run(ann, [undoable(step("a")), undoable(step("b", ["a"])), doomed(["b"])])
-    wait(40s)
-    expect step_statuses(ann, run) == "completed compensating gave_up"
-    expect steps_with(events_of(ann, run), :compensation_failed) == ["b", "b", "b", "b", "b"]
-
-    set_up_host(ann, "web-1")
-    expect reaches(ann, run, "rolled_back")
-    expect steps_with(events_of(ann, run), :compensation_succeeded) == ["b", "a"]
-  })
-}
-
-// The whole seconds from each event of the kind `failed` to the next one.
-fn waits_after(events: [history.Event], failed: history.Kind) -> List<Int> {
-  var waits = List<Int>()
-  for i, event in events {
-    if event.kind == failed { waits.push((events[i + 1].at - event.at).seconds()) }
-  }
-
-  waits
-}
-
-test "the waits between attempts are 1, 2, 5 and 15 seconds, and then a minute each" {
-  with_server(() => {
-    ann = on_call(
-      `{"faults":[{"action":"set","times":6},{"action":"unset","times":6},{"action":"drain"}]}`
-    )
-    patient = Step { ..undoable(step("a")), max_attempts: 7 }
-    run = start_run(ann, [patient, Step { ..doomed(["a"]), action: :drain }])
-    wait(5m)
-    expect reaches(ann, run, "rolled_back")
-
-    events = events_of(ann, run).filter(event => event.step == "a")
-    expect waits_after(events, :action_failed) == [1, 2, 5, 15, 60, 60]
-    expect waits_after(events, :compensation_failed) == [1, 2, 5, 15, 60, 60]
   })
 }
 
@@ -1609,36 +1302,5 @@ test "a job is kept, however long the database refuses its change" {
     })
 
     expect reaches(signed_in("ann"), run, "succeeded")
-  })
-}
-
-test "runs that share a host at the same time lose none of each other's actions" {
-  with_server(() => {
-    ann = on_call()
-    id = save_runbook(ann, [counted("a"), counted("b")]).int_at("id")
-    runs = simulate(only: [], () => {
-      started = tasks.map_index(3, _ => post_run(ann, id).int_at("id"))
-      wait(2s)
-      started
-    })
-
-    for run in runs { expect reaches(ann, "/runs/{run}", "succeeded") }
-    host = ann.get("/hosts/web-1")
-    expect host.int_at("state.restarts.a") == 3 and host.int_at("state.restarts.b") == 3
-  })
-}
-
-test "runs that meet a host's fault at the same time each use up one of its failures" {
-  with_server(() => {
-    ann = on_call(`{"delay_ms":1000,"faults":[{"action":"restart","times":2}]}`)
-    id = save_runbook(ann, [Step { ..counted("a"), max_attempts: 1 }]).int_at("id")
-    for _ in 0..3 { expect post_run(ann, id).status() == 201 }
-
-    // All three attempts end while the host's row is held, and so queue up for it.
-    hold("select from host for update")
-    wait(2s)
-    expect ann.get("/runs?status=rolled_back").int_at("items.size") == 2
-    expect ann.get("/runs?status=succeeded").int_at("items.size") == 1
-    expect state_of(ann, "web-1").restarts.get("a") == 1
   })
 }

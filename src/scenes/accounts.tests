@@ -3,7 +3,6 @@ import json
 import tasks
 import server/scenarios { anonymous, as_user, kill, start }
 import /src/database
-import /src/names
 import ./helpers/engineers {
   Account, accounts_page, add_account, admin_of, disable, enable, engineer, id_of, log_in,
   signed_in,
