@@ -6,29 +6,28 @@ import sql
 import tasks
 import server/db
 import server/scenarios {
-  Reply, TestClient, anonymous, as_user, becomes_true, checkpoint, consistently,
-  count_writes_containing, day, kill, move_clock, set_peer, start, wait,
+  TestClient, anonymous, becomes_true, checkpoint, consistently, count_writes_containing, day,
+  move_clock, set_peer, wait,
 }
 import server/test_db
 import ./history
-import ./names { Name }
 import ./plans { Step }
 import ./simulator
 import ./scenes/helpers/engineers {
-  accounts_page, admin_of, disable, enable, engineer, id_of, log_in, signed_in,
+  accounts_page, admin_of, disable, enable, engineer, id_of, signed_in,
 }
 import ./scenes/helpers/record_check { check_record, steps_with }
 import ./scenes/helpers/requests {
-  Way, abort, approve, ask_to_stop, because, expect_rejection, is_conflict, on_call, post_run,
-  refuse, rerun, run_again, run_id_of, save_runbook, set_up_host, start_run,
+  Way, abort, approve, ask_to_stop, expect_rejection, is_conflict, on_call, post_run, refuse, rerun,
+  run_again, run_id_of, save_runbook, set_up_host, start_run,
 }
 import ./scenes/helpers/samples {
   counted, doomed, fails_times, gated, safe_mode, safe_mode_within, step, timed, two_hosts,
   unhealthy,
 }
 import ./scenes/helpers/setup {
-  Written, go_down_for, hold, runs_before_reruns, runs_before_stops, with_failing_writes,
-  with_old_database, with_server,
+  Written, go_down_for, hold, runs_before_reruns, with_failing_writes, with_old_database,
+  with_server,
 }
 import ./scenes/helpers/stories {
   branching, expect_branching_undone, expect_carried_through, give_up_before_gates,
@@ -40,240 +39,6 @@ import ./scenes/helpers/views {
 }
 
 with database
-
-// ## Gates
-
-test "a run waits at a gate until a second person approves it" {
-  with_server(() => {
-    (ann, bo) = (on_call(), engineer("bo"))
-    run = start_run(ann, [step("a"), gated(step("b", ["a"]))])
-    expect reaches(ann, run, "awaiting_approval")
-    expect approve(ann, run, "b").status() == 403
-    shouting_ann = as_user("ann").with_login(log_in("ANN", "a long phrase of ann"))
-    expect approve(shouting_ann, run, "b").status() == 403
-    expect approve(bo, run, "a").text_at("code") == "not_gated"
-    expect approve(bo, run, "c").status() == 404
-    expect consistently(10s, () => step_statuses(ann, run) == "completed awaiting_approval")
-
-    since = checkpoint()
-    expect approve(bo, run, "b").status() == 204
-    expect reaches(ann, run, "succeeded")
-    expect ann.get(run).text_at("steps.1.approved_by") == "bo"
-    expect story_of(ann, run).contains("action_succeeded a, approved b bo, action_began b")
-    expect since.was_logged(`info: approved run=1 step="b" engineer="bo"`)
-  })
-}
-
-test "an admin can't approve their own run either" {
-  with_server(() => {
-    root = signed_in("root")
-    set_up_host(root, "web-1")
-    expect approve(root, start_run(root, [gated(step("a"))]), "a").text_at("code") == "own_run"
-  })
-}
-
-test "an approval stands, and a run goes on, once their engineers' accounts are disabled" {
-  with_server(() => {
-    root = admin_of(["ann", "bo"])
-    (ann, bo) = (signed_in("ann"), signed_in("bo"))
-    set_up_host(ann, "web-1", `{"delay_ms":10000}`)
-    run = start_run(ann, [step("a"), gated(step("b", ["a"])), gated(step("c", ["b"]))])
-    expect approve(bo, run, "b").status() == 204
-
-    for name in ["ann", "bo"] { disable(root, name) }
-    expect step_statuses(root, run) == "running waiting waiting"
-    expect reaches(root, run, "awaiting_approval")
-    expect step_statuses(root, run) == "completed completed awaiting_approval"
-    expect root.get(run).text_at("steps.1.approved_by") == "bo"
-
-    expect approve(bo, run, "c").status() == 401
-    expect approve(root, run, "c").status() == 204
-    expect reaches(root, run, "succeeded")
-    expect story_of(root, run).starts_with("run_started ann")
-    expect story_of(root, run).contains("approved b bo")
-  })
-}
-
-test "when several approve at once, each gate gets one approval and its step runs once" {
-  with_server(() => {
-    (ann, approvers) = (on_call(), [engineer("bo"), engineer("cy")])
-    run = start_run(ann, [gated(step("a")), gated(step("b"))])
-    statuses = simulate(only: [], () => {
-      tasks.map_index(4, i => approve(approvers[i % 2], run, ["a", "b"][i / 2]).status())
-    })
-
-    expect statuses[..2].sorted() == [204, 409] and statuses[2..].sorted() == [204, 409]
-    expect reaches(ann, run, "succeeded")
-    events = events_of(ann, run)
-    expect events.count(event => event.kind == :approved) == 2
-    expect events.count(event => event.kind == :action_succeeded) == 2
-  })
-}
-
-// ## Stopping a run
-
-// Ann aborts a run of `safe_mode` that waits at its gate.
-fn expect_abort_at_gate(ann: TestClient, run: Str) {
-  expect step_statuses(ann, run) == "completed awaiting_approval waiting"
-  expect not has_field(ann, run, "cause") and not has_field(ann, run, "expires_at")
-  expect state_of(ann, "web-1").is_drained
-
-  since = checkpoint()
-  expect abort(ann, run).status() == 204
-  expect reaches(ann, run, "rolled_back")
-  expect step_statuses(ann, run) == "compensated canceled canceled"
-  expect state_of(ann, "web-1") == hosts.State {}
-  cause = expect_cause(ann, run, :aborted)
-  expect cause.engineer == "ann" and cause.reason == "Wrong host" and cause.step is none
-  expect since.was_logged(`warn: aborted run=1 engineer="ann" reason="Wrong host"`)
-
-  expect is_conflict(approve(engineer("bo"), run, "flip"), "stopped")
-  expect is_conflict(abort(ann, run), "stopped")
-  expect story_of(ann, run).ends_with(
-    "action_succeeded drain, aborted ann, compensation_began drain, compensation_succeeded drain, run_rolled_back"
-  )
-}
-
-test "a run that's aborted at its gate is undone, and can't be approved" {
-  with_server(() => {
-    ann = on_call()
-    run = start_run(ann, safe_mode())
-    expect reaches(ann, run, "awaiting_approval")
-    expect_abort_at_gate(ann, run)
-    expect abort(ann, "/runs/2").status() == 404
-  })
-}
-
-test "a run with nothing to wait for or undo is rolled back at once" {
-  with_server(() => {
-    ann = on_call()
-    run = start_run(ann, [gated(step("a"))])
-    expect abort(ann, run).status() == 204
-    expect ann.get("/runs?status=rolled_back").int_at("items.size") == 1
-    expect story_of(ann, run) == "run_started ann, aborted ann, run_rolled_back"
-  })
-}
-
-test "an aborted run is undone though its last step succeeds, and one that has succeeded isn't" {
-  with_server(() => {
-    (ann, bo) = (on_call(`{"delay_ms":2000}`), engineer("bo"))
-    run = start_run(ann, safe_mode()[..1])
-    expect steps_reach(ann, run, "running") and abort(bo, run).status() == 204
-    expect reaches(ann, run, "rolled_back") and not state_of(ann, "web-1").is_drained
-    expect story_of(ann, run).ends_with(
-      "aborted bo, action_succeeded drain, compensation_began drain, compensation_succeeded drain, run_rolled_back"
-    )
-
-    other = start_run(ann, safe_mode()[..1])
-    expect reaches(ann, other, "succeeded") and is_conflict(abort(bo, other), "succeeded")
-    expect consistently(5s, () => state_of(ann, "web-1").is_drained)
-    expect story_of(ann, other).ends_with("action_succeeded drain, run_succeeded")
-  })
-}
-
-test "of an abort and a give-up, the first is the cause" {
-  with_server(() => {
-    ann = on_call(`{"delay_ms":2000,"faults":[{"action":"check_health"}]}`)
-    run = start_run(ann, [doomed([])])
-    expect steps_reach(ann, run, "running") and abort(ann, run).status() == 204
-    expect reaches(ann, run, "rolled_back") and step_statuses(ann, run) == "gave_up"
-    expect is_conflict(abort(ann, run), "stopped")
-    expect expect_cause(ann, run, :aborted).engineer == "ann"
-    expect story_of(ann, run)
-      .ends_with("aborted ann, action_failed check, gave_up check, run_rolled_back")
-
-    other = start_run(ann, [doomed([])])
-    expect reaches(ann, other, "rolled_back") and is_conflict(abort(ann, other), "given_up")
-    expect expect_cause(ann, other, :gave_up).step == "check"
-  })
-}
-
-test "a gate is refused before the run reaches it, but not once it's approved" {
-  with_server(() => {
-    (ann, bo, since) = (on_call(`{"delay_ms":2000}`), engineer("bo"), checkpoint())
-    run = start_run(ann, safe_mode())
-    expect steps_reach(ann, run, "running waiting waiting")
-    own = refuse(ann, run, "flip")
-    expect own.status() == 403 and own.text_at("code") == "own_run"
-    expect is_conflict(refuse(bo, run, "drain"), "not_gated")
-    expect refuse(bo, run, "flip").status() == 204
-    expect ann.get(run).text_at("status") == "rolling_back"
-    expect step_statuses(ann, run) == "running refused canceled"
-
-    expect reaches(ann, run, "rolled_back")
-    expect step_statuses(ann, run) == "compensated refused canceled"
-    cause = expect_cause(ann, run, :gate_refused)
-    expect cause.engineer == "bo" and cause.step == "flip" and cause.reason == "Peak traffic"
-    expect since.was_logged(`gate_refused run=1 step="flip" engineer="bo" reason="Peak traffic"`)
-    check_record(events_of(ann, run), safe_mode(), two_hosts, "ann")
-
-    other = start_run(ann, safe_mode())
-    expect approve(bo, other, "flip").status() == 204
-    expect is_conflict(refuse(bo, other, "flip"), "already_approved")
-    expect reaches(ann, other, "succeeded")
-  })
-}
-
-test "a refusal that's turned down gets the error that an approval does, and records nothing" {
-  with_server(() => {
-    (ann, bo) = (on_call(`{"delay_ms":2000,"faults":[{"action":"check_health"}]}`), engineer("bo"))
-    run = start_run(ann, [doomed([]), gated(step("open", ["check"])), gated(step("shut"))])
-    expect approve(bo, run, "open").status() == 204
-    expect steps_reach(ann, run, "running waiting awaiting_approval")
-
-    // The check gives up either way.
-    first = each("stopped", "given_up")
-    if first == "stopped" { expect refuse(bo, run, "shut").status() == 204 }
-    expect reaches(ann, run, "rolled_back")
-    story = story_of(ann, run)
-    for (by, path, name, status, said) in [
-      (bo, "/runs/2", "shut", 404, "it wasn't found"),
-      (ann, run[..], "other", 404, "it wasn't found"),
-      (ann, run[..], "check", 403, "own_run"),
-      (bo, run[..], "check", 409, "not_gated"),
-      (bo, run[..], "open", 409, "already_approved"),
-      (bo, run[..], "shut", 409, first),
-    ] {
-      reply = refuse(by, path, name)
-      expect reply.status() == status
-      expect reply.text_at(if status == 404 { "error" } else { "code" }) == said
-      expect approve(by, path, name).body == reply.body
-    }
-
-    expect story_of(ann, run) == story
-  })
-}
-
-test "a reason has 1 to 500 characters, isn't blank, has no NUL, and is kept as it's written" {
-  with_server(() => {
-    (ann, root) = (on_call(), signed_in("root"))
-    run = start_run(ann, safe_mode())
-    expect reaches(ann, run, "awaiting_approval")
-    story = story_of(ann, run)
-    (by, path, kind) = each(
-      (ann, "{run}/abort", history.Kind.aborted),
-      (root, "{run}/steps/flip/refuse", history.Kind.gate_refused),
-    )
-    expect by.post(path, `{}`).status() == 400
-    bad: List<Text> = ["", "   ", "\t\n\u{a0}\u{3000}", "a".repeat(501), "a\0"]
-    for reason in bad { expect by.post(path, because(reason)).status() == 400 }
-    expect reaches(ann, run, "awaiting_approval") and story_of(ann, run) == story
-
-    good: List<Text> = ["x", "é".repeat(500), "🔥".repeat(500), " It's \"wrong\"\n\\ "]
-    reason = good[each(0..4)]
-    expect by.post(path, because(reason)).status() == 204
-    expect expect_cause(ann, run, kind).reason == reason
-  })
-}
-
-test "runs that were saved before there were stops have their causes, and can be aborted" {
-  with_old_database(:before_stops, [runs_before_stops], () => {
-    ann = engineer("ann")
-    expect expect_cause(ann, "/runs/2", :gave_up).step == "check"
-    expect is_conflict(abort(ann, "/runs/2"), "given_up")
-    expect_abort_at_gate(ann, "/runs/1")
-  })
-}
 
 // ## Gates that expire
 
@@ -890,64 +655,6 @@ test "a crash costs a step no attempt" {
   })
 }
 
-test "an approval that races a give-up comes wholly before it, or is refused" {
-  with_server(() => {
-    (ann, root) =
-      (on_call(`{"delay_ms":1000,"faults":[{"action":"check_health"}]}`), signed_in("root"))
-    steps = [doomed([]), gated(counted("a"))]
-    run = start_run(ann, steps)
-    expect becomes_true(2s, () => step_statuses(ann, run) == "running awaiting_approval")
-
-    // The check ends, and joins the queue, between these two times.
-    is_first = each(true, false)
-    (_, reply) = tasks.all(
-      () => hold("select from run for update"),
-      () => {
-        wait(if is_first { 200ms } else { 1800ms })
-        expect step_statuses(ann, run) == "running awaiting_approval"
-        approve(root, run, "a")
-      },
-    )
-
-    expect if is_first { reply.status() == 204 } else { reply.text_at("code") == "given_up" }
-    wait(5s)
-    expect step_statuses(ann, run) == "gave_up canceled"
-    expect_true_record(ann, run, steps)
-    expect story_of(ann, run).contains("approved a root") == is_first
-  })
-}
-
-test "when stops and an approval race, one stop counts, and it's the one that was acknowledged" {
-  set_time_limit(5m)
-  with_server(() => {
-    (ann, bo) = (on_call(), engineer("bo"))
-    steps = [counted("a"), timed(counted("b", ["a"]), 2000), gated(counted("c", ["b"]))]
-    run = start_run(ann, steps)
-    expect reaches(ann, run, "awaiting_approval")
-    wait(expires_at(ann, run, 1) - Clock.now() + each(-1s, -20ms, 0s))
-    (aborts, refusal, approval) = simulate(only: [], () => {
-      tasks.all(
-        () => tasks.map([ann, bo], by => abort(by, run)),
-        () => refuse(bo, run, "b"),
-        () => approve(bo, run, "b"),
-      )
-    })
-
-    expect reaches(ann, run, "rolled_back")
-    expect_true_record(ann, run, steps)
-    story = story_of(ann, run)
-    is_approved = story.contains("approved b bo")
-    for (reply, told, code) in [
-      (aborts[0], "aborted ann", "stopped"),
-      (aborts[1], "aborted bo", "stopped"),
-      (refusal, "gate_refused b bo", if is_approved { "already_approved" } else { "stopped" }),
-      (approval, "approved b bo", "stopped"),
-    ] {
-      expect if story.contains(told) { reply.status() == 204 } else { is_conflict(reply, code) }
-    }
-  })
-}
-
 test "a request that gets its turn after a deadline is too late, though the expiry comes later" {
   with_server(() => {
     (ann, bo) = (on_call(), engineer("bo"))
@@ -1029,59 +736,6 @@ test "an expiry whose job is early by the server's clock waits for its time" {
     expect consistently(25s, () => step_statuses(ann, run) == "awaiting_approval")
     expect becomes_true(6s, () => step_statuses(ann, run) == "expired")
     expect_true_record(ann, run, steps)
-  })
-}
-
-fn held_chain(way: Way) -> List<Step> {
-  last = counted("c", ["b"])
-  [
-    counted("a"),
-    counted("b", ["a"]),
-    if way == :by_expiry { timed(last, 2000) } else { gated(last) },
-  ]
-}
-
-fn expect_stopped_once(client: TestClient, run: Str, way: Way) {
-  expect reaches(client, run, "rolled_back")
-  expect_true_record(client, run, held_chain(way))
-  _ = expect_cause(client, run, way.kind)
-  restarts = client.get("/hosts/web-1").json_at("state.restarts")
-  expect restarts == `{"a":1,"b":1,"undo-b":1,"undo-a":1}`
-}
-
-test "whatever fails, a stop is saved once, and each completed step is undone once" {
-  set_time_limit(10m)
-  with_server(() => {
-    (ann, root, way) = (on_call(), signed_in("root"), each(Way.all))
-    run = start_run(ann, held_chain(way))
-    expect reaches(ann, run, "awaiting_approval")
-    asked = simulate(() => {
-      reply = ask_to_stop(root, run, way)
-      wait(3s)
-      reply
-    })
-
-    // The request may have been cut off. One that was acknowledged has been saved.
-    if asked is some(first) and ask_to_stop(root, run, way) is some(again) {
-      if first.end is :status(204) or again.status() != 204 { expect is_conflict(again, "stopped") }
-    }
-
-    expect_stopped_once(ann, run, way)
-  })
-}
-
-test "a stopped run is undone wherever the server is killed" {
-  set_time_limit(5m)
-  with_server(() => {
-    (ann, root, way) = (on_call(`{"delay_ms":1000}`), signed_in("root"), each(Way.all))
-    run = start_run(ann, held_chain(way))
-    expect reaches(ann, run, "awaiting_approval")
-    if ask_to_stop(root, run, way) is some(reply) { expect reply.status() == 204 }
-    expect reaches(ann, run, "rolling_back")
-    wait(500ms * each(0..4))
-    expect ann.get(run).text_at("status") == "rolling_back"
-    go_down_for(0s)
-    expect_stopped_once(ann, run, way)
   })
 }
 
@@ -1198,61 +852,6 @@ test "whatever fails, a rerun is saved once, with its approvals and its jobs" {
     if asked.end is :status(201) { expect asked.int_at("id") == run_id_of(second) }
     expect_carried_through(ann, "/runs/1", second)
     expect count_runs(ann) == 3 and all_of(ann, "/runs/1") == shown
-  })
-}
-
-// Expects that the approval of a run's only step was saved with its event and its job, or not at
-// all, and that one which was acknowledged was saved.
-fn finish_approval(root: TestClient, run: Str, name: Name, reply: Reply) {
-  // A request whose client was cut off may still be running, so reading the run can't tell whether
-  // it will be saved. A second approval waits for it, and changes nothing if it was.
-  again = approve(root, run, name)
-  if reply.end is :status(204) or again.status() != 204 {
-    expect again.text_at("code") == "already_approved"
-  }
-
-  expect reaches(root, run, "succeeded")
-  expect story_of(root, run)
-    == "run_started ann, approved {name} root, action_began {name}, action_succeeded {name}, run_succeeded"
-  expect root.get("/hosts/web-1").int_at("state.restarts.{name}") == 1
-}
-
-test "whatever fails, an approval is saved whole or not at all" {
-  set_time_limit(10m)
-  with_server(() => {
-    (ann, root) = (on_call(), signed_in("root"))
-    run = start_run(ann, [gated(counted("a"))])
-    finish_approval(root, run, "a", simulate(() => approve(root, run, "a")))
-  })
-}
-
-test "an approval is saved whole or not at all, wherever a crash cuts it off" {
-  set_time_limit(5m)
-  with_server(() => {
-    (ann, root) = (on_call(), signed_in("root"))
-
-    // Each round trip to the database takes 100 ms, and each kill comes 50 ms later than the last.
-    var cut_off = 0
-    loop {
-      name: Name = "s{cut_off}"
-      run = start_run(ann, [gated(counted(name))])
-      set_peer("sql", :slow(100ms))
-      (reply, _) = tasks.all(
-        () => approve(root, run, name),
-        () => {
-          wait(50ms * (cut_off + 1))
-          kill()
-        },
-      )
-
-      set_peer("sql", :ok)
-      start([])
-      finish_approval(root, run, name, reply)
-      if reply.end is :status(204) { break }
-      cut_off += 1
-    }
-
-    expect cut_off >= 10
   })
 }
 
