@@ -1,18 +1,18 @@
-// These tests run the real server beside an empty database, on a simulated network and clock.
+// A run goes on to its end through crashes and a failing database. The same for an approval, a stop
+// or a rerun is tested with its topic.
 import json
 import server/scenarios { TestClient, becomes_true, day, move_clock, wait }
-import ./plans { Step }
-import ./scenes/helpers/engineers { signed_in }
-import ./scenes/helpers/record_check { steps_with }
-import ./scenes/helpers/requests { approve, on_call, post_run, save_runbook, start_run }
-import ./scenes/helpers/samples { counted, doomed, gated, step, two_hosts, unhealthy }
-import ./scenes/helpers/setup { Written, go_down_for, with_failing_writes, with_server }
-import ./scenes/helpers/stories { branching, expect_branching_undone, on_call_for_branching }
-import ./scenes/helpers/views { events_of, expect_true_record, reaches, step_statuses, story_of }
+import /src/database
+import /src/plans { Step }
+import ./helpers/engineers { signed_in }
+import ./helpers/record_check { steps_with }
+import ./helpers/requests { approve, on_call, post_run, save_runbook, start_run }
+import ./helpers/samples { counted, doomed, gated, step, two_hosts, unhealthy }
+import ./helpers/setup { Written, go_down_for, with_failing_writes, with_server }
+import ./helpers/stories { branching, expect_branching_undone, on_call_for_branching }
+import ./helpers/views { events_of, expect_true_record, reaches, step_statuses, story_of }
 
 with database
-
-// ## Crashes and races
 
 fn chain() -> List<Step> { [counted("a"), counted("b", ["a"]), doomed(["b"])] }
 
@@ -42,6 +42,8 @@ fn roll_back_under(disturb: fn(fn())) {
   })
 }
 
+// ## A chain of steps
+
 test "whatever fails, each action and each compensation takes effect once" {
   set_time_limit(10m)
   roll_back_under(part => simulate(part))
@@ -63,6 +65,26 @@ test "a run goes on wherever the server is killed" {
     expect_undone_once(ann, run)
   })
 }
+
+test "a crash costs a step no attempt" {
+  with_server(() => {
+    ann = on_call(`{"delay_ms":60000}`)
+    run = start_run(ann, [Step { ..counted("a"), max_attempts: 1 }])
+    for _ in 0..3 {
+      wait(5s)
+      expect step_statuses(ann, run) == "running"
+      go_down_for(0s)
+    }
+
+    expect reaches(ann, run, "succeeded")
+    expect ann.get(run).int_at("steps.0.attempts") == 1
+    expect story_of(ann, run)
+      == "run_started ann, action_began a, action_succeeded a, run_succeeded"
+    expect ann.get("/hosts/web-1").json_at("state.restarts") == `{"a":1}`
+  })
+}
+
+// ## A run with a gate, retries and steps side by side
 
 test "whatever fails, a run with a gate, retries and steps side by side ends with a true record" {
   set_time_limit(10m)
@@ -98,23 +120,7 @@ test "a run with a gate, retries and steps side by side goes on wherever the ser
   })
 }
 
-test "a crash costs a step no attempt" {
-  with_server(() => {
-    ann = on_call(`{"delay_ms":60000}`)
-    run = start_run(ann, [Step { ..counted("a"), max_attempts: 1 }])
-    for _ in 0..3 {
-      wait(5s)
-      expect step_statuses(ann, run) == "running"
-      go_down_for(0s)
-    }
-
-    expect reaches(ann, run, "succeeded")
-    expect ann.get(run).int_at("steps.0.attempts") == 1
-    expect story_of(ann, run)
-      == "run_started ann, action_began a, action_succeeded a, run_succeeded"
-    expect ann.get("/hosts/web-1").json_at("state.restarts") == `{"a":1}`
-  })
-}
+// ## Writes that fail
 
 test "nothing happens unless the run, its record and its jobs can all be saved" {
   with_server(() => {
