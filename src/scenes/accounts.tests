@@ -203,6 +203,17 @@ test "an admin enables an engineer, who logs in afresh and approves the gate tha
   })
 }
 
+test "only an account that exists is disabled, and one enabling undoes two disablings" {
+  with_server(() => {
+    root = admin_of(["bo"])
+    expect root.post("/engineers/m{"0".repeat(32)}/disable", "").status() == 404
+    for _ in 0..2 { disable(root, "bo") }
+    expect log_in("bo", "a long phrase of bo").status() == 403
+    enable(root, "bo")
+    expect log_in("bo", "a long phrase of bo").status() == 200
+  })
+}
+
 test "enabling an account that isn't disabled changes nothing, even if it's an admin's" {
   with_server(() => {
     (ann, root) = (engineer("ann"), signed_in("root"))

@@ -15,7 +15,7 @@ import ./helpers/samples {
   action_on, counted, doomed, fails_times, numbered, step, two_hosts, unhealthy,
 }
 import ./helpers/setup { hold, with_old_database, with_server }
-import ./helpers/views { reaches, state_of, step_statuses }
+import ./helpers/views { reaches, state_of, step_statuses, time_of }
 
 with database
 
@@ -55,6 +55,18 @@ test "setting up a host again replaces its delay and its faults, and leaves its 
     host = ann.get("/hosts/web-1")
     expect host.json_at("behavior") == `{"delay_ms":0,"faults":[{"action":"set"}]}`
     expect host.json_at("state") == `{"is_drained":true,"settings":{"a":"on"},"restarts":{"b":1}}`
+  })
+}
+
+test "an attempt keeps the delay that it began with, but meets the faults that are there at its end" {
+  with_server(() => {
+    ann = on_call(`{"delay_ms":3000,"faults":[{"action":"drain"}]}`)
+    run = start_run(ann, [Step { ..step("a"), action: :drain, max_attempts: 1 }])
+    wait(1s)
+    set_up_host(ann, "web-1")
+    expect reaches(ann, run, "succeeded")
+    took = time_of(ann, run, :action_succeeded) - time_of(ann, run, :action_began)
+    expect 3s <= took < 3500ms
   })
 }
 
@@ -99,6 +111,18 @@ test "each action changes its own part of its own host, and only if it succeeds"
       if succeeds { apply_to(edit expected[at], action) }
       expect names.map(name => state_of(ann, name)) == expected
     }
+  })
+}
+
+test "two faults for one action add up, and are still shown once they're used up" {
+  with_server(() => {
+    ann = on_call(`{"faults":[{"action":"restart","times":1},{"action":"restart","times":1}]}`)
+    run = start_run(ann, [Step { ..counted("a"), max_attempts: 4 }])
+    expect reaches(ann, run, "succeeded") and ann.get(run).int_at("steps.0.attempts") == 3
+    host = ann.get("/hosts/web-1")
+    expect host.json_at("state.restarts") == `{"a":1}`
+    expect host.json_at("behavior.faults")
+      == `[{"action":"restart","times":0},{"action":"restart","times":0}]`
   })
 }
 

@@ -33,6 +33,15 @@ test "a runbook that can't be run isn't saved, and the error names the steps at 
   })
 }
 
+test "a repeated name is reported before an unknown step, and that before a cycle" {
+  with_server(() => {
+    ann = engineer("ann")
+    steps = [step("a", ["b"]), step("b", ["a"]), step("c", ["z"]), step("a")]
+    expect_rejection(save_runbook(ann, steps), "repeated_name", `["a"]`)
+    expect_rejection(save_runbook(ann, steps[..3]), "unknown_step", `["z"]`)
+  })
+}
+
 // The database can't keep one in a host's setting, so its step would never end.
 test "a runbook that would set a value with a NUL isn't saved" {
   with_server(() => {
@@ -61,5 +70,15 @@ test "a step has 1 to 1,000 attempts, a delay is at most an hour, and a runbook 
     expect ann.post("/runbooks", usual.pad_end(256 * 1024 + 1)).status() == 413
     expect ann.put("/hosts/web-1", `{"delay_ms":3600000}`).status() == 204
     expect ann.put("/hosts/web-1", `{"delay_ms":3600001}`).status() == 400
+  })
+}
+
+test "a title has 1 to 200 characters" {
+  with_server(() => {
+    ann = engineer("ann")
+    expect save_runbook(ann, [step("a")], "").status() == 400
+    expect save_runbook(ann, [step("a")], "é".repeat(201)).status() == 400
+    expect save_runbook(ann, [step("a")], "x").status() == 201
+    expect save_runbook(ann, [step("a")], "é".repeat(200)).status() == 201
   })
 }

@@ -40,6 +40,21 @@ test "a run needs a runbook, and a host for each of its roles" {
   })
 }
 
+test "a missing role is reported before an unknown role, and that before an unknown host" {
+  with_server(() => {
+    ann = on_call()
+    set_up_host(ann, "db-1")
+    id = save_runbook(ann, [step("a"), Step { ..step("b"), host: "db" }]).int_at("id")
+    for (cast, code, names) in [
+      (`{"web":"nope","lb":"web-1"}`, "missing_role", `["db"]`),
+      (`{"web":"nope","lb":"web-1","db":"db-1"}`, "unknown_role", `["lb"]`),
+      (`{"web":"nope","db":"db-1"}`, "unknown_host", `["nope"]`),
+    ] {
+      expect_rejection(post_run(ann, id, cast), code, names)
+    }
+  })
+}
+
 test "a run is started with 500 roles, though they and their hosts have the longest names" {
   with_server(() => {
     (ann, host) = (engineer("ann"), numbered(1, 64))

@@ -114,6 +114,24 @@ test "of an abort and a give-up, the first is the cause" {
   })
 }
 
+test "an approval or an abort that's repeated gets 409, even with the same idempotency key" {
+  with_server(() => {
+    (ann, bo) = (on_call(), engineer("bo"))
+    run = start_run(ann, [gated(step("a")), gated(step("b"))])
+    approver = bo.with_header("idempotency-key", "one")
+    expect approve(approver, run, "a").status() == 204
+    expect is_conflict(approve(approver, run, "a"), "already_approved")
+
+    aborter = bo.with_header("idempotency-key", "another")
+    expect abort(aborter, run).status() == 204
+    expect is_conflict(abort(aborter, run), "stopped")
+
+    events = events_of(ann, run)
+    expect events.count(event => event.kind == :approved) == 1
+    expect events.count(event => event.kind == :aborted) == 1
+  })
+}
+
 test "runs that were saved before there were stops have their causes, and can be aborted" {
   with_old_database(:before_stops, [runs_before_stops], () => {
     ann = engineer("ann")

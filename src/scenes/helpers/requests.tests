@@ -16,8 +16,8 @@ pub fn on_call(behavior: Str = `{}`) -> TestClient {
   ann
 }
 
-pub fn save_runbook(by: TestClient, steps: [Step]) -> Reply {
-  by.post("/runbooks", json.object().put("title", "Restore the site").put("steps", steps).finish())
+pub fn save_runbook(by: TestClient, steps: [Step], title: Str = "Restore the site") -> Reply {
+  by.post("/runbooks", json.object().put("title", title).put("steps", steps).finish())
 }
 
 pub fn post_run(by: TestClient, runbook_id: Int, cast: Str = `{"web":"web-1"}`) -> Reply {
