@@ -1,34 +1,24 @@
 #!/usr/bin/env python3
 # Times delays and waits on the built server. A scene can't do that to 50 ms, since each of its
 # trips to the database takes several.
-from datetime import datetime, timedelta
+from datetime import timedelta
 
-from server import PORT, call, log_in, start, wait_until
+from samples import CHECK_HEALTH, UNHEALTHY, restart, step
+from server import Client, servers, time_of
 
 SLACK_MS = 50
 
 
-def step(name, action, needs=(), **more):
-    return {"name": name, "host": "web", "action": action, "needs": list(needs), **more}
-
-
 def restarts(count):
-    restart = {"type": "restart", "process": "api"}
-    return [step(f"s{i}", restart, [f"s{i - 1}"] if i else []) for i in range(count)]
+    return [step(f"s{i}", restart("api"), [f"s{i - 1}"] if i else []) for i in range(count)]
 
 
 def play(behavior, steps):
     """Returns the run as it's shown once it has ended, and its record."""
-    assert call("PUT", "/hosts/web-1", behavior, root)[0] == 204
-    runbook_id = call("POST", "/runbooks", {"title": "Timed", "steps": steps}, root)[1]["id"]
-    new_run = {"runbook_id": runbook_id, "hosts": {"web": "web-1"}}
-    run = f"/runs/{call('POST', '/runs', new_run, root)[1]['id']}"
-    wait_until(lambda: call("GET", run, token=root)[1]["status"] in ("succeeded", "rolled_back"), "the run ends")
-    return call("GET", run, token=root)[1], call("GET", f"{run}/events", token=root)[1]["items"]
-
-
-def time_of(event):
-    return datetime.fromisoformat(event["at"].replace("Z", "+00:00"))
+    root.set_up_host(behavior)
+    run = root.start_run(steps)
+    root.wait_for(run, "succeeded", "rolled_back")
+    return root.shown(run), root.events(run)
 
 
 def lateness(events, first, second, asked_ms):
@@ -47,14 +37,14 @@ def check_delay(delay_ms):
 
 def check_waits():
     behavior = {"faults": [{"action": "check_health", "times": 3}]}
-    _, events = play(behavior, [step("check", {"type": "check_health"})])
+    _, events = play(behavior, [step("check", CHECK_HEALTH)])
     return lateness(events, "action_failed", "action_began", [1000, 2000])
 
 
 def check_give_up_beside_gate():
-    check = step("check", {"type": "check_health"}, ["s9"], max_attempts=1)
+    check = step("check", CHECK_HEALTH, ["s9"], max_attempts=1)
     gate = step("side", {"type": "drain"}, is_gated=True, gate_timeout_ms=3000)
-    run, _ = play({"delay_ms": 10, "faults": [{"action": "check_health"}]}, restarts(10) + [check, gate])
+    run, _ = play({"delay_ms": 10, **UNHEALTHY}, restarts(10) + [check, gate])
     [status] = [each["status"] for each in run["steps"] if each["name"] == "side"]
     ending = run["cause"]["kind"], run["cause"]["step"], status
     return None if ending == ("gave_up", "check", "canceled") else ending
@@ -70,13 +60,9 @@ def when_quiet(check, *arguments):
     raise AssertionError(problem)
 
 
-server = start(PORT)
-try:
-    root = log_in("root")
+with servers(1):
+    root = Client("root")
     when_quiet(check_delay, 600)
     when_quiet(check_delay, 10)
     when_quiet(check_waits)
     when_quiet(check_give_up_beside_gate)
-finally:
-    server.kill()
-    server.wait()
