@@ -101,7 +101,7 @@ fn list(_: Staff<Text>, paging: owned.Wanted<100>) -> Page<Listed> {
 // ## Who's disabled
 
 // The library only tells who's disabled outside a transaction, so this table has their ids too. The
-// database refuses a change that would make the two differ.
+// database rejects a change that would make the two differ.
 type Disabled {}
 Disabled is tables.Shared { name = "disabled_engineer" }
 
@@ -114,7 +114,7 @@ fn disable(admin: Staff<Text>, edit tx: Tx, id: Str) {
 }
 
 fn enable(admin: Staff<Text>, edit tx: Tx, id: Str) {
-  // The library refuses to touch an admin's account, but that's never disabled anyway.
+  // The library won't touch an admin's account, but that's never disabled anyway.
   members.enable(edit tx, id, members.as_staff(admin), accounts) catch e {
     if e.code != "outranked" { fail e }
   }

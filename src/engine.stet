@@ -231,7 +231,7 @@ pub fn Run.rerun(self, starter: Str, disabled: Set<Text>, now: Moment) -> Run {
     }
   }
 
-  if @status() is not :rolled_back { fail Refusal.not_rolled_back }
+  if @status() is not :rolled_back { fail Rejection.not_rolled_back }
   progress = @progress.map(was => {
     is_carried =
       @stop is none and was.approver is some(name) and name != starter and not disabled.has(name)
@@ -424,7 +424,9 @@ pub table wait_before(number: Int) -> Duration {
 
 // ## Changes
 
-pub type Refusal =
+// Why a request is turned down, which changes nothing. To refuse is something else: that stops a
+// run at a gate.
+pub type Rejection =
   | own_run
   | not_gated
   | already_approved
@@ -476,9 +478,9 @@ spec fn Run.may_answer(self, step: Size, engineer: Str, now: Moment) -> Bool {
 }
 
 fn Run.check_answer(self, step: Size, engineer: Str, now: Moment) {
-  if engineer == @starter { fail Refusal.own_run }
-  if not @plan.steps[step].is_gated { fail Refusal.not_gated }
-  if @progress[step].approver is not none { fail Refusal.already_approved }
+  if engineer == @starter { fail Rejection.own_run }
+  if not @plan.steps[step].is_gated { fail Rejection.not_gated }
+  if @progress[step].approver is not none { fail Rejection.already_approved }
   @check_going_on(now)
 }
 
@@ -503,16 +505,16 @@ pub fn Run.abort(edit self, now: Moment) {
   }
 
   @check_going_on(now)
-  if @status() is :succeeded { fail Refusal.succeeded }
+  if @status() is :succeeded { fail Rejection.succeeded }
   @stop = :aborted
 }
 
 // Fails with whichever came first, if the run has been stopped or a step has given up. A gate
 // that's overdue is as good as expired, since no other change can come before its expiry.
 fn Run.check_going_on(self, now: Moment) {
-  if @stop is not none { fail Refusal.stopped }
-  if @has_given_up() { fail Refusal.given_up }
-  if @overdue_gate(now) is not none { fail Refusal.stopped }
+  if @stop is not none { fail Rejection.stopped }
+  if @has_given_up() { fail Rejection.given_up }
+  if @overdue_gate(now) is not none { fail Rejection.stopped }
 }
 
 // Stops the run if a gate's time is up, and returns that gate's step.

@@ -1,14 +1,14 @@
-// Refusals that say which steps, roles or hosts they're about.
+// Errors that say which steps, roles or hosts they're about.
 import error
 import json
 import server/http { Request, Response }
 
 pub fn naming(code: Literal, message: Literal, names: [Text]) -> error.Error {
-  refusal = error.new(422, "{message}", code: "{code}")
-  error.with_sentence(refusal, message, names.map(name => ("name", name)))
+  rejection = error.new(422, "{message}", code: "{code}")
+  error.with_sentence(rejection, message, names.map(name => ("name", name)))
 }
 
-pub fn refuse_any(code: Literal, message: Literal, names: [Text]) {
+pub fn reject_any(code: Literal, message: Literal, names: [Text]) {
   if not names.is_empty() { fail naming(code, message, names) }
 }
 

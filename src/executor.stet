@@ -105,7 +105,10 @@ pub fn rerun(edit tx: Tx, run_id: Int, starter: Str) -> Int {
 
   disabled = accounts.hold_disabled(edit tx)
   now = Clock.now()
-  run = stored.state.value.rerun(starter, disabled, now) catch refusal { fail error_for(refusal) }
+  run = stored.state.value.rerun(starter, disabled, now) catch rejection {
+    fail error_for(rejection)
+  }
+
   add_run(edit tx, stored.runbook_id, stored.hosts.value, run, run_id, now)
 }
 
@@ -185,7 +188,7 @@ pub fn approve(edit tx: Tx, run_id: Int, step_name: Str, approver: Str) -> List<
   var run = copy stored.state.value
   step = error.found(run.plan.steps.find_where(each => each.name == step_name))
   now = Clock.now()
-  run.approve(step, approver, now) catch refusal { fail error_for(refusal) }
+  run.approve(step, approver, now) catch rejection { fail error_for(rejection) }
   event = Event { run_id, at: now, kind: :approved, step: step_name, engineer: approver }
   save(edit tx, stored, run, [event])
 }
@@ -213,7 +216,7 @@ pub fn refuse(edit tx: Tx, run_id: Int, step_name: Str, engineer: Str, reason: S
   var run = copy stored.state.value
   step = error.found(run.plan.steps.find_where(each => each.name == step_name))
   now = Clock.now()
-  run.refuse(step, engineer, now) catch refusal { fail error_for(refusal) }
+  run.refuse(step, engineer, now) catch rejection { fail error_for(rejection) }
   event = Event { run_id, at: now, kind: :gate_refused, step: step_name, engineer, reason }
   save(edit tx, stored, run, [event])
 }
@@ -232,12 +235,12 @@ pub fn abort(edit tx: Tx, run_id: Int, engineer: Str, reason: Str) -> List<Event
   stored = error.found(tx.find_for_update<RunRow>(Runs.rows(), run_id))
   var run = copy stored.state.value
   now = Clock.now()
-  run.abort(now) catch refusal { fail error_for(refusal) }
+  run.abort(now) catch rejection { fail error_for(rejection) }
   save(edit tx, stored, run, [Event { run_id, at: now, kind: :aborted, engineer, reason }])
 }
 
-fn error_for(refusal: engine.Refusal) -> error.Error {
-  match refusal {
+fn error_for(rejection: engine.Rejection) -> error.Error {
+  match rejection {
     :own_run => error.forbidden("someone else has to approve your run", code: "own_run")
     :not_gated => error.conflict("that step has no gate", code: "not_gated")
     :already_approved => error.conflict("that step has been approved", code: "already_approved")

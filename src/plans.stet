@@ -60,7 +60,7 @@ pub fn Plan.new(written: [Step]) -> Plan {
     every step in written { not has_stray_timeout(step) }
   }
 
-  // A runbook is only refused for a fault that it has, and the error names the steps at fault.
+  // A runbook is only rejected for a fault that it has, and the error names the steps at fault.
   claim if fails :repeated_name(name) { is_repeated(name, written) }
   claim if fails :unknown_step(name) { is_unknown(name, written) }
   claim if fails :cycle(names) { is_cycle(names, written) and has_no_repeats(names) }
@@ -178,7 +178,7 @@ pub spec fn is_cycle(names: [Text], steps: [Step]) -> Bool {
 }
 
 // No runbook that has a cycle gets a plan, whichever of its steps are in that cycle.
-pub proof fn cycles_are_refused(written: [Step], names: [Text]) {
+pub proof fn cycles_are_rejected(written: [Step], names: [Text]) {
   claim if Plan(written) returns _ { not is_cycle(names, written) }
 
   if Plan(written) returns plan {

@@ -28,7 +28,7 @@ data NewRunbook is Json { title: Title, steps: plans.Steps }
 data Saved is Json, Row { id: Int }
 
 fn save(caller: SignedIn<Text>, edit tx: Tx, new: NewRunbook) -> Created<Saved> {
-  plan = Plan(new.steps) catch invalid { fail refusal(invalid) }
+  plan = Plan(new.steps) catch invalid { fail error_for(invalid) }
   author = accounts.name_of(edit tx, caller)
   Created(row.required(tx.execute_one<Saved>("""
     insert into {Runbooks.rows()} (title, saved_by, plan)
@@ -37,7 +37,7 @@ fn save(caller: SignedIn<Text>, edit tx: Tx, new: NewRunbook) -> Created<Saved> 
     """)))
 }
 
-fn refusal(invalid: plans.Invalid) -> error.Error {
+fn error_for(invalid: plans.Invalid) -> error.Error {
   match invalid {
     :repeated_name(name) => errors.naming("repeated_name", "two steps have one name", [name])
     :unknown_step(name) => errors.naming("unknown_step", "a prerequisite isn't a step", [name])

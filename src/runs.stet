@@ -65,17 +65,17 @@ spec fn is_name_of(caller: SignedIn<Text>, name: Str) -> Bool {
 
 fn check_cast(edit tx: Tx, plan: Plan, cast: Cast) {
   roles = Set.of(plan.steps.map(step => Text(step.host)))
-  errors.refuse_any(
+  errors.reject_any(
     "missing_role",
     "these roles need hosts",
     roles.keys().filter(role => not cast.has(role)),
   )
-  errors.refuse_any(
+  errors.reject_any(
     "unknown_role",
     "no step has these roles",
     cast.keys().filter(role => not roles.has(role)),
   )
-  errors.refuse_any(
+  errors.reject_any(
     "unknown_host",
     "these hosts don't exist",
     hosts.missing(edit tx, cast.values()),
