@@ -1,5 +1,9 @@
 // The rules of a run: what may happen next, given what has happened so far. It uses no port, and
 // only its methods can change a Run.
+//
+// Begin with Run, whose claims hold for every run. Then come the ways to start one, the tasks that
+// are due, the changes and the statuses. The last two sections are only for proofs: the terms that
+// the claims use, and what follows from the rules.
 import json { Json }
 import sql
 import ./plans { Plan }
@@ -53,9 +57,7 @@ pub type Run {
 
   // A step never starts before all its prerequisites have completed.
   claim every step, progress in @progress {
-    if progress.action.has_started() {
-      every need in @plan.prerequisites[step] { @progress[need].action.stage is :succeeded }
-    }
+    if progress.action.has_started() { has_needs_met(@plan, @progress, step) }
   }
 
   // A gated step never starts before its approval.
@@ -73,8 +75,7 @@ pub type Run {
   // A timeout counts from when its step's prerequisites have all completed, and not before.
   claim every step, written in @plan.steps {
     @deadlines.has(step)
-      == (written.gate_timeout_ms is not none
-        and every need in @plan.prerequisites[step] { @progress[need].action.stage is :succeeded })
+      == (written.gate_timeout_ms is not none and has_needs_met(@plan, @progress, step))
   }
 
   // Whoever started the run approves none of its gates.
@@ -156,40 +157,7 @@ pub type Run {
 
 pub Run is Json { is_saved = true }
 
-// The claims' own version of `is_undoing`.
-pub spec fn Run.is_called_off(self) -> Bool {
-  @stop is not none or any progress in @progress { progress.action.stage is :gave_up }
-}
-
-// Whether this step has a gate that wasn't approved by its deadline.
-pub spec fn Run.is_late(self, step: Size, now: Moment) -> Bool {
-  step < @progress.size
-    and @plan.steps[step].is_gated
-    and @progress[step].approver is none
-    and @deadlines.get(step) is some(deadline)
-    and deadline <= now
-}
-
-pub spec fn Run.has_late_gate(self, now: Moment) -> Bool {
-  any step in 0..@progress.size { @is_late(step, now) }
-}
-
-// Whether no other unapproved gate has an earlier deadline, or the same one and an earlier place.
-pub spec fn Run.has_first_deadline(self, step: Size) -> Bool {
-  @deadlines.get(step) is some(deadline) and every other, progress in @progress {
-    if @plan.steps[other].is_gated
-        and progress.approver is none
-        and @deadlines.get(other) is some(rival) {
-      deadline < rival or (deadline == rival and step <= other)
-    }
-  }
-}
-
-// Whether this step's deadline is its timeout after `start`.
-spec fn Run.counts_from(self, step: Size, start: Moment) -> Bool {
-  @plan.steps.get(step)?.gate_timeout_ms is some(ms)
-    and @deadlines.get(step) == start + Duration.from_ms(ms)
-}
+// ## Starting a run
 
 pub fn Run.new(take plan: Plan, starter: Str, now: Moment) -> Run {
   claim result.plan == plan and result.starter == starter and result.stop is none
@@ -270,14 +238,6 @@ fn add_deadlines(edit deadlines: Map<Size, Moment>, plan: Plan, progress: [Progr
   }
 }
 
-spec fn new_deadline(plan: Plan, progress: [Progress], step: Size, now: Moment) -> Moment? {
-  require step < plan.steps.size, progress.size == plan.steps.size
-
-  ms = try plan.steps[step].gate_timeout_ms
-  is_reached = every need in plan.prerequisites[step] { progress[need].action.stage is :succeeded }
-  if is_reached { now + Duration.from_ms(ms) } else { none }
-}
-
 fn have_completed(steps: [Size], progress: [Progress]) -> Bool {
   every i in 0..steps.size { progress[steps[i]].action.stage is :succeeded }
 }
@@ -313,23 +273,6 @@ pub fn Run.is_due(self, task: Task) -> Bool {
     :expire(deadline) =>
       deadline.step < @progress.size and @expires_at(deadline.step) == deadline.at
   }
-}
-
-pub spec fn Run.has_done(self, task: Task) -> Bool {
-  match task {
-    :begin(attempt) => attempt.step < @progress.size
-      and attempt.number <= @progress[attempt.step].effort(attempt.phase).attempts
-    :end(attempt) => attempt.step < @progress.size and {
-      effort = @progress[attempt.step].effort(attempt.phase)
-      attempt.number < effort.attempts
-        or (attempt.number == effort.attempts and effort.stage is not :under_way)
-    }
-    :expire(deadline) => @stop == :expired(deadline.step)
-  }
-}
-
-pub spec fn Run.stage_of(self, attempt: Attempt) -> Stage? {
-  @progress.get(attempt.step).map(progress => progress.effort(attempt.phase).stage)
 }
 
 fn Run.next_task(self, step: Size, phase: Phase) -> Task? {
@@ -467,16 +410,6 @@ pub fn Run.refuse(edit self, step: Size, engineer: Str, now: Moment) {
   @stop = :refused(step)
 }
 
-// Whether this engineer may approve this step's gate, or refuse it.
-spec fn Run.may_answer(self, step: Size, engineer: Str, now: Moment) -> Bool {
-  step < @progress.size
-    and engineer != @starter
-    and @plan.steps[step].is_gated
-    and @progress[step].approver is none
-    and not @is_called_off()
-    and not @has_late_gate(now)
-}
-
 fn Run.check_answer(self, step: Size, engineer: Str, now: Moment) {
   if engineer == @starter { fail Rejection.own_run }
   if not @plan.steps[step].is_gated { fail Rejection.not_gated }
@@ -533,17 +466,6 @@ pub fn Run.expire(edit self, now: Moment) -> Size? {
   step = try @overdue_gate(now)
   @stop = :expired(step)
   step
-}
-
-// Whether every step is as it was, but for the action or the compensation that `attempt` is at.
-pub spec fn differs_only_at(was: [Progress], now: [Progress], attempt: Attempt) -> Bool {
-  now.size == was.size and every step, progress in now {
-    progress.approver == was[step].approver
-      and (progress.action == was[step].action
-        or (step == attempt.step and attempt.phase is :action))
-      and (progress.compensation == was[step].compensation
-        or (step == attempt.step and attempt.phase is :compensation))
-  }
 }
 
 pub fn Run.begin(edit self, attempt: Attempt) {
@@ -652,6 +574,98 @@ pub fn Run.step_status(self, step: Size) -> StepStatus {
   }
 }
 
+// ## What the claims mean
+// Some of these look like the code above. They're kept apart, so that one slip can't change both.
+
+// Whether all of this step's prerequisites have completed. The code has its own `have_completed`.
+spec fn has_needs_met(plan: Plan, progress: [Progress], step: Size) -> Bool {
+  require step < plan.steps.size, progress.size == plan.steps.size
+
+  every need in plan.prerequisites[step] { progress[need].action.stage is :succeeded }
+}
+
+// The claims' own version of `is_undoing`.
+pub spec fn Run.is_called_off(self) -> Bool {
+  @stop is not none or any progress in @progress { progress.action.stage is :gave_up }
+}
+
+pub spec fn Run.stage_of(self, attempt: Attempt) -> Stage? {
+  @progress.get(attempt.step).map(progress => progress.effort(attempt.phase).stage)
+}
+
+// Whether this task is in the run's past.
+pub spec fn Run.has_done(self, task: Task) -> Bool {
+  match task {
+    :begin(attempt) => attempt.step < @progress.size
+      and attempt.number <= @progress[attempt.step].effort(attempt.phase).attempts
+    :end(attempt) => attempt.step < @progress.size and {
+      effort = @progress[attempt.step].effort(attempt.phase)
+      attempt.number < effort.attempts
+        or (attempt.number == effort.attempts and effort.stage is not :under_way)
+    }
+    :expire(deadline) => @stop == :expired(deadline.step)
+  }
+}
+
+// Whether every step is as it was, but for the action or the compensation that `attempt` is at.
+pub spec fn differs_only_at(was: [Progress], now: [Progress], attempt: Attempt) -> Bool {
+  now.size == was.size and every step, progress in now {
+    progress.approver == was[step].approver
+      and (progress.action == was[step].action
+        or (step == attempt.step and attempt.phase is :action))
+      and (progress.compensation == was[step].compensation
+        or (step == attempt.step and attempt.phase is :compensation))
+  }
+}
+
+// Whether this engineer may approve this step's gate, or refuse it.
+spec fn Run.may_answer(self, step: Size, engineer: Str, now: Moment) -> Bool {
+  step < @progress.size
+    and engineer != @starter
+    and @plan.steps[step].is_gated
+    and @progress[step].approver is none
+    and not @is_called_off()
+    and not @has_late_gate(now)
+}
+
+// The deadline that this step would get if its timeout began now, if it has one and may begin.
+spec fn new_deadline(plan: Plan, progress: [Progress], step: Size, now: Moment) -> Moment? {
+  require step < plan.steps.size, progress.size == plan.steps.size
+
+  ms = try plan.steps[step].gate_timeout_ms
+  if has_needs_met(plan, progress, step) { now + Duration.from_ms(ms) } else { none }
+}
+
+// Whether this step's deadline is its timeout after `start`.
+spec fn Run.counts_from(self, step: Size, start: Moment) -> Bool {
+  @plan.steps.get(step)?.gate_timeout_ms is some(ms)
+    and @deadlines.get(step) == start + Duration.from_ms(ms)
+}
+
+// Whether this step has a gate that wasn't approved by its deadline.
+pub spec fn Run.is_late(self, step: Size, now: Moment) -> Bool {
+  step < @progress.size
+    and @plan.steps[step].is_gated
+    and @progress[step].approver is none
+    and @deadlines.get(step) is some(deadline)
+    and deadline <= now
+}
+
+pub spec fn Run.has_late_gate(self, now: Moment) -> Bool {
+  any step in 0..@progress.size { @is_late(step, now) }
+}
+
+// Whether no other unapproved gate has an earlier deadline, or the same one and an earlier place.
+pub spec fn Run.has_first_deadline(self, step: Size) -> Bool {
+  @deadlines.get(step) is some(deadline) and every other, progress in @progress {
+    if @plan.steps[other].is_gated
+        and progress.approver is none
+        and @deadlines.get(other) is some(rival) {
+      deadline < rival or (deadline == rival and step <= other)
+    }
+  }
+}
+
 // ## What follows from the rules
 
 // A run's status is true, so a rollback that has ended has left nothing out.
@@ -694,9 +708,7 @@ pub proof fn waits_only_at_a_gate(run: Run) {
     not run.is_called_off() and any step in 0..run.progress.size {
       run.plan.steps[step].is_gated
         and run.progress[step].approver is none
-        and every need in run.plan.prerequisites[step] {
-          run.progress[need].action.stage is :succeeded
-        }
+        and has_needs_met(run.plan, run.progress, step)
     }
   }
 }
@@ -706,9 +718,7 @@ pub proof fn open_gates_are_shown(run: Run, step: Size) {
   require step < run.progress.size
   claim if run.plan.steps[step].is_gated
       and run.progress[step].approver is none
-      and (every need in run.plan.prerequisites[step] {
-        run.progress[need].action.stage is :succeeded
-      })
+      and has_needs_met(run.plan, run.progress, step)
       and not run.is_called_off() {
     run.status() is :awaiting_approval and run.step_status(step) is :awaiting_approval
   }
@@ -731,9 +741,7 @@ pub proof fn ready_steps_are_due(run: Run, step: Size) {
 
   spec progress = run.progress[step]
   claim if progress.action.stage is :idle
-      and (every need in run.plan.prerequisites[step] {
-        run.progress[need].action.stage is :succeeded
-      })
+      and has_needs_met(run.plan, run.progress, step)
       and (not run.plan.steps[step].is_gated or progress.approver is not none)
       and not run.is_called_off() {
     run.next_task(step, :action) is some(:begin(_))

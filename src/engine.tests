@@ -212,6 +212,19 @@ test "a gate whose approver is disabled waits in a rerun, and its timeout counts
   expect next.progress[2].approver == "cy" and next.expires_at(2) is none
 }
 
+test "a saved run isn't read if a step or a timeout has got ahead of its prerequisites" {
+  [first, second] = [step("a"), each(step("b", ["a"]), timed(step("b", ["a"]), 5_000))]
+  var run = start([first, second])
+  run.make(attempt(0))
+  if not second.is_gated { run.begin(attempt(1)) }
+  saved = json.encode(run)
+  expect json.try_decode<Run>(saved) is not none
+
+  // Now the first step is still under way.
+  damaged = saved.replace("succeeded", "under_way").replace(`"completed":[0]`, `"completed":[]`)
+  expect json.try_decode<Run>(damaged) is none
+}
+
 // ## Any runbook, in any order
 // This plays a run to its end, and judges it only by what its hosts and approvers saw.
 
