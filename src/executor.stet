@@ -139,9 +139,7 @@ fn add_run(edit tx: Tx, runbook_id: Int, cast: Cast, run: Run, rerun_of: Int?, n
     """))
   for task in run.due_tasks() { schedule(edit tx, started, task) }
   event = Event { run_id: started.id, at: now, kind: :run_started, engineer: run.starter }
-  carried = carried_approvals(started.id, run, now)
-  history.record(edit tx, [event] + carried)
-  history.log_after_commit(edit tx, carried)
+  history.record(edit tx, [event] + carried_approvals(started.id, run, now))
   started.id
 }
 
@@ -160,8 +158,7 @@ fn carried_approvals(run_id: Int, run: Run, at: Moment) -> List<Event> {
   events
 }
 
-// Returns the events to log.
-pub fn approve(edit tx: Tx, run_id: Int, step_name: Str, approver: Str) -> List<Event> {
+pub fn approve(edit tx: Tx, run_id: Int, step_name: Str, approver: Str) {
   // An approval that's acknowledged has been saved, on the step that it names and no other.
   claim if succeeds { save returned _ }
   claim before save(_, stored, run, _) {
@@ -193,8 +190,7 @@ pub fn approve(edit tx: Tx, run_id: Int, step_name: Str, approver: Str) -> List<
   save(edit tx, stored, run, [event])
 }
 
-// Returns the events to log.
-pub fn refuse(edit tx: Tx, run_id: Int, step_name: Str, engineer: Str, reason: Str) -> List<Event> {
+pub fn refuse(edit tx: Tx, run_id: Int, step_name: Str, engineer: Str, reason: Str) {
   // A refusal that's acknowledged has been saved and recorded, and it's the run's only stop.
   claim if succeeds { save returned _ }
   claim before save(_, stored, run, _) {
@@ -221,8 +217,7 @@ pub fn refuse(edit tx: Tx, run_id: Int, step_name: Str, engineer: Str, reason: S
   save(edit tx, stored, run, [event])
 }
 
-// Returns the events to log.
-pub fn abort(edit tx: Tx, run_id: Int, engineer: Str, reason: Str) -> List<Event> {
+pub fn abort(edit tx: Tx, run_id: Int, engineer: Str, reason: Str) {
   // An abort that's acknowledged has been saved and recorded, and it's the run's only stop.
   claim if succeeds { save returned _ }
   claim before save(_, stored, run, events) {
@@ -251,9 +246,8 @@ fn error_for(rejection: engine.Rejection) -> error.Error {
   }
 }
 
-// Saves a change to a run that's locked, with its events and the jobs that it makes due. Returns
-// all that it recorded.
-fn save(edit tx: Tx, before: RunRow, run: Run, take events: List<Event>) -> List<Event> {
+// Saves a change to a run that's locked, with its events and the jobs that it makes due.
+fn save(edit tx: Tx, before: RunRow, run: Run, take events: List<Event>) {
   claim if succeeds {
     any Tx.save<Runs, sql.Everyone, RunRow>(_, _, _, after) returned _ {
       identical(after, RunRow { ..before, state: AsText(run), status: run.status() })
@@ -270,14 +264,12 @@ fn save(edit tx: Tx, before: RunRow, run: Run, take events: List<Event>) -> List
   // The events are recorded once, and are followed by the run's ending if it has ended.
   claim history.record.calls.size <= 1
   claim if succeeds {
-    any history.record(_, recorded) returned _ { recorded == result }
-  }
-
-  claim if succeeds {
-    match run.status() {
-      :succeeded => adds_ending(old events, result, before.id, :run_succeeded)
-      :rolled_back => adds_ending(old events, result, before.id, :run_rolled_back)
-      :running | :awaiting_approval | :rolling_back => result == old events
+    any history.record(_, recorded) returned _ {
+      match run.status() {
+        :succeeded => adds_ending(old events, recorded, before.id, :run_succeeded)
+        :rolled_back => adds_ending(old events, recorded, before.id, :run_rolled_back)
+        :running | :awaiting_approval | :rolling_back => recorded == old events
+      }
     }
   }
 
@@ -292,7 +284,6 @@ fn save(edit tx: Tx, before: RunRow, run: Run, take events: List<Event>) -> List
   }
 
   history.record(edit tx, events)
-  events
 }
 
 spec fn adds_ending(given: [Event], recorded: [Event], run_id: Int, kind: history.Kind) -> Bool {
@@ -406,12 +397,12 @@ fn do_work(work: Work) {
   claim if succeeds { db.transaction returned _ and carry_out returned _ }
   claim before carry_out(_, carried) { carried == work }
 
-  history.log(db.transaction(tx => carry_out(edit tx, work)))
+  db.transaction(tx => carry_out(edit tx, work))
 }
 
 // Whichever of a run's jobs comes first after a deadline expires the gate. So no step gets ahead of
 // an expiry after an outage, and an expiry doesn't wait behind the run's other jobs.
-fn carry_out(edit tx: Tx, work: Work) -> List<Event> {
+fn carry_out(edit tx: Tx, work: Work) {
   // A job that returns is removed, so its task has to have been done, or not be due, unless it's
   // been given a new job.
   claim if succeeds {
@@ -496,7 +487,7 @@ fn carry_out(edit tx: Tx, work: Work) -> List<Event> {
   }
 
   // The job is being repeated after a crash, or an approval, a stop or a give-up has overtaken it.
-  if not run.is_due(work.task) { return [] }
+  if not run.is_due(work.task) { return }
 
   (attempt, stage, at) = match work.task {
     :begin(attempt) => {

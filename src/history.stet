@@ -43,13 +43,17 @@ pub data Event is Json, Row {
 }
 
 // Call this in the change that the events describe. That holds the run's lock, so a run's events
-// are numbered in the order that they happened.
+// are numbered in the order that they happened. They're only logged once it commits, since a
+// transaction may be rolled back or run twice.
 pub fn record(edit tx: Tx, events: [Event]) {
   claim if succeeds {
     any Tx.insert_all<Events, sql.Everyone, Event>(_, _, items, _) returned _ { items == events }
   }
 
   _ = tx.insert_all(Events.rows(), events)
+  for event in events {
+    if event.kind is not :run_started { tx.log_after_commit(line_of(event)) }
+  }
 }
 
 pub data Entry is Json, Row { id: Int, event: format.Flat<Event> }
@@ -67,20 +71,10 @@ pub fn cause_of(edit tx: Tx, run_id: Int) -> Entry? {
     """)
 }
 
-// Call this once the events have been committed, since a transaction may be run twice.
-pub fn log(events: [Event]) {
-  for event in events {
-    logging.log(event.kind.level, "{event.kind}", fields_of(event))
-  }
-}
-
-// Writes the same lines as `log`, for a `change` route, whose handler ends before its commit.
-pub fn log_after_commit(edit tx: Tx, events: [Event]) {
-  for event in events {
-    var line: LogLine = "{event.kind.level}: {event.kind}"
-    for (name, value) in fields_of(event) { line.add(" {name}={value}") }
-    tx.log_after_commit(line)
-  }
+fn line_of(event: Event) -> LogLine {
+  var line: LogLine = "{event.kind.level}: {event.kind}"
+  for (name, value) in fields_of(event) { line.add(" {name}={value}") }
+  line
 }
 
 fn fields_of(event: Event) -> List<(LogLine, LogLine)> {

@@ -89,12 +89,10 @@ fn approve(caller: SignedIn<Text>, id: Int, step: Name) {
 
   claim if succeeds { db.transaction returned _ and executor.approve returned _ }
 
-  events = db.transaction(tx => {
+  db.transaction(tx => {
     approver = accounts.name_of(edit tx, caller)
     executor.approve(edit tx, id, step, approver)
   })
-
-  history.log(events)
 }
 
 type Reason = Text
@@ -110,12 +108,10 @@ fn refuse(caller: SignedIn<Text>, id: Int, step: Name, why: Why) {
 
   claim if succeeds { db.transaction returned _ and executor.refuse returned _ }
 
-  events = db.transaction(tx => {
+  db.transaction(tx => {
     engineer = accounts.name_of(edit tx, caller)
     executor.refuse(edit tx, id, step, engineer, why.reason)
   })
-
-  history.log(events)
 }
 
 fn abort(caller: SignedIn<Text>, id: Int, why: Why) {
@@ -125,12 +121,10 @@ fn abort(caller: SignedIn<Text>, id: Int, why: Why) {
 
   claim if succeeds { db.transaction returned _ and executor.abort returned _ }
 
-  events = db.transaction(tx => {
+  db.transaction(tx => {
     engineer = accounts.name_of(edit tx, caller)
     executor.abort(edit tx, id, engineer, why.reason)
   })
-
-  history.log(events)
 }
 
 data Summary is Json, Row {
