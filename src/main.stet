@@ -34,14 +34,7 @@ claim never uses Db.write except [
 ]
 
 claim never uses executor.add_run except [executor.start, executor.rerun]
-
-claim never uses executor.save except [
-  executor.approve,
-  executor.refuse,
-  executor.abort,
-  executor.carry_out,
-]
-
+claim never uses executor.save except [executor.decide, executor.carry_out]
 claim never uses hosts.perform except [executor.carry_out]
 claim never uses hosts.apply except [hosts.perform]
 

@@ -10,7 +10,7 @@ import server/verbs { Verbs }
 import ./accounts
 import ./engine { Run, Status }
 import ./errors
-import ./executor { Cast, RunRow }
+import ./executor { Cast, Decision, RunRow }
 import ./history
 import ./hosts
 import ./names { Name }
@@ -82,48 +82,52 @@ fn check_cast(edit tx: Tx, plan: Plan, cast: Cast) {
   )
 }
 
-fn approve(caller: SignedIn<Text>, id: Int, step: Name) {
-  claim before executor.approve(_, run_id, step_name, approver) {
-    run_id == id and step_name == step and is_name_of(caller, approver)
-  }
-
-  claim if succeeds { db.transaction returned _ and executor.approve returned _ }
-
-  db.transaction(tx => {
-    approver = accounts.name_of(edit tx, caller)
-    executor.approve(edit tx, id, step, approver)
-  })
-}
-
 type Reason = Text
   where it.char_count() <= 500 and not it.is_blank() and not it.has('\0'),
     "must be 1 to 500 characters, not all white space, with no NUL"
 
 data Why is Json { reason: Reason }
 
-fn refuse(caller: SignedIn<Text>, id: Int, step: Name, why: Why) {
-  claim before executor.refuse(_, run_id, step_name, engineer, reason) {
-    run_id == id and step_name == step and is_name_of(caller, engineer) and reason == why.reason
+fn approve(caller: SignedIn<Text>, id: Int, step: Name) {
+  claim before decide(by, run_id, decision) {
+    by.id == caller.id and run_id == id and decision == :approve(step)
   }
 
-  claim if succeeds { db.transaction returned _ and executor.refuse returned _ }
+  claim if succeeds { decide returned _ }
 
-  db.transaction(tx => {
-    engineer = accounts.name_of(edit tx, caller)
-    executor.refuse(edit tx, id, step, engineer, why.reason)
-  })
+  decide(caller, id, :approve(step))
+}
+
+fn refuse(caller: SignedIn<Text>, id: Int, step: Name, why: Why) {
+  claim before decide(by, run_id, decision) {
+    by.id == caller.id and run_id == id and decision == :refuse(step, why.reason)
+  }
+
+  claim if succeeds { decide returned _ }
+
+  decide(caller, id, :refuse(step, why.reason))
 }
 
 fn abort(caller: SignedIn<Text>, id: Int, why: Why) {
-  claim before executor.abort(_, run_id, engineer, reason) {
-    run_id == id and is_name_of(caller, engineer) and reason == why.reason
+  claim before decide(by, run_id, decision) {
+    by.id == caller.id and run_id == id and decision == :abort(why.reason)
   }
 
-  claim if succeeds { db.transaction returned _ and executor.abort returned _ }
+  claim if succeeds { decide returned _ }
+
+  decide(caller, id, :abort(why.reason))
+}
+
+fn decide(caller: SignedIn<Text>, id: Int, decision: Decision) {
+  claim before executor.decide(_, run_id, engineer, decided) {
+    run_id == id and decided == decision and is_name_of(caller, engineer)
+  }
+
+  claim if succeeds { db.transaction returned _ and executor.decide returned _ }
 
   db.transaction(tx => {
     engineer = accounts.name_of(edit tx, caller)
-    executor.abort(edit tx, id, engineer, why.reason)
+    executor.decide(edit tx, id, engineer, decision)
   })
 }
 

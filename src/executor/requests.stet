@@ -82,80 +82,68 @@ fn has_rerun(edit tx: Tx, run_id: Int) -> Bool {
 
 // ## Gates and stops
 
-pub fn approve(edit tx: Tx, run_id: Int, step_name: Str, approver: Str) {
-  // An approval that's acknowledged has been saved, on the step that it names and no other.
+// What an engineer may decide about a run that's going on.
+pub type Decision = approve(step: Text) | refuse(step: Text, reason: Text) | abort(reason: Text)
+
+pub fn decide(edit tx: Tx, run_id: Int, engineer: Str, decision: Decision) {
+  // A decision that's acknowledged has been saved and recorded.
   claim if succeeds { save returned _ }
   claim before save(_, stored, run, _) {
-    any step in 0..run.progress.size {
-      run.plan.steps[step].name == step_name
-        and run.progress[step].approver == approver
-        and every other, was in stored.state.value.progress {
-          other == step or run.progress[other] == was
-        }
-    }
+    follows_decision(stored.state.value, run, engineer, decision)
   }
 
   claim before save(_, stored, _, events) {
     events is [event]
-      and event
-        == Event { run_id, at: event.at, kind: :approved, step: step_name, engineer: approver }
+      and tells_of_decision(event, run_id, engineer, decision)
       and is_in_time(stored, event.at)
   }
 
-  // Time that's spent waiting for the lock counts against a deadline.
+  // A deadline may pass during the wait for the lock. If the clock were read first, the decision
+  // could then get ahead of that gate's expiry.
   claim before Clock.now { Tx.find_for_update<RunRow> returned _ }
 
   stored = error.found(tx.find_for_update<RunRow>(Runs.rows(), run_id))
   var run = copy stored.state.value
-  step = error.found(run.plan.steps.find_where(each => each.name == step_name))
-  now = Clock.now()
-  run.approve(step, approver, now) catch rejection { fail error_for(rejection) }
-  event = Event { run_id, at: now, kind: :approved, step: step_name, engineer: approver }
+  at = Clock.now()
+  event = apply_decision(
+    edit run,
+    run_id,
+    engineer,
+    decision,
+    at,
+  ) catch engine.Rejection(rejection) {
+    fail error_for(rejection)
+  }
+
   save(edit tx, stored, run, [event])
 }
 
-pub fn refuse(edit tx: Tx, run_id: Int, step_name: Str, engineer: Str, reason: Str) {
-  // A refusal that's acknowledged has been saved and recorded, and it's the run's only stop.
-  claim if succeeds { save returned _ }
-  claim before save(_, stored, run, _) {
-    any step in 0..run.progress.size {
-      run.plan.steps[step].name == step_name
-        and engineer != run.starter
-        and stops(stored.state.value, run, :refused(step))
+// Returns the event to record.
+fn apply_decision(
+  edit run: Run,
+  run_id: Int,
+  engineer: Str,
+  decision: Decision,
+  at: Moment,
+) -> Event {
+  match decision {
+    :approve(step) => {
+      run.approve(find_step(run, step), engineer, at)
+      Event { run_id, at, kind: :approved, step, engineer }
+    }
+    :refuse(step, reason) => {
+      run.refuse(find_step(run, step), engineer, at)
+      Event { run_id, at, kind: :gate_refused, step, engineer, reason }
+    }
+    :abort(reason) => {
+      run.abort(at)
+      Event { run_id, at, kind: :aborted, engineer, reason }
     }
   }
-
-  claim before save(_, stored, _, events) {
-    events is [event]
-      and event
-        == Event { run_id, at: event.at, kind: :gate_refused, step: step_name, engineer, reason }
-      and is_in_time(stored, event.at)
-  }
-
-  stored = error.found(tx.find_for_update<RunRow>(Runs.rows(), run_id))
-  var run = copy stored.state.value
-  step = error.found(run.plan.steps.find_where(each => each.name == step_name))
-  now = Clock.now()
-  run.refuse(step, engineer, now) catch rejection { fail error_for(rejection) }
-  event = Event { run_id, at: now, kind: :gate_refused, step: step_name, engineer, reason }
-  save(edit tx, stored, run, [event])
 }
 
-pub fn abort(edit tx: Tx, run_id: Int, engineer: Str, reason: Str) {
-  // An abort that's acknowledged has been saved and recorded, and it's the run's only stop.
-  claim if succeeds { save returned _ }
-  claim before save(_, stored, run, events) {
-    stops(stored.state.value, run, :aborted)
-      and events is [event]
-      and event == Event { run_id, at: event.at, kind: :aborted, engineer, reason }
-      and is_in_time(stored, event.at)
-  }
-
-  stored = error.found(tx.find_for_update<RunRow>(Runs.rows(), run_id))
-  var run = copy stored.state.value
-  now = Clock.now()
-  run.abort(now) catch rejection { fail error_for(rejection) }
-  save(edit tx, stored, run, [Event { run_id, at: now, kind: :aborted, engineer, reason }])
+fn find_step(run: Run, name: Str) -> Size {
+  error.found(run.plan.steps.find_where(step => step.name == name))
 }
 
 fn error_for(rejection: engine.Rejection) -> error.Error {
@@ -171,6 +159,36 @@ fn error_for(rejection: engine.Rejection) -> error.Error {
 }
 
 // ## What the claims mean
+
+// An approval is on the step that it names and no other. A refusal or an abort is the run's only
+// stop.
+spec fn follows_decision(was: Run, now: Run, engineer: Str, decision: Decision) -> Bool {
+  match decision {
+    :approve(name) => any step in 0..now.progress.size {
+      now.plan.steps[step].name == name
+        and now.progress[step].approver == engineer
+        and every other, progress in was.progress {
+          other == step or now.progress[other] == progress
+        }
+    }
+    :refuse(name, _) => any step in 0..now.progress.size {
+      now.plan.steps[step].name == name
+        and engineer != now.starter
+        and stops(was, now, :refused(step))
+    }
+    :abort(_) => stops(was, now, :aborted)
+  }
+}
+
+// Whether `event` says who decided what, and no more.
+spec fn tells_of_decision(event: Event, run_id: Int, engineer: Str, decision: Decision) -> Bool {
+  at = event.at
+  event == match decision {
+    :approve(step) => Event { run_id, at, kind: :approved, step, engineer }
+    :refuse(step, reason) => Event { run_id, at, kind: :gate_refused, step, engineer, reason }
+    :abort(reason) => Event { run_id, at, kind: :aborted, engineer, reason }
+  }
+}
 
 // Whether the clock was last read at this time, when none of the run's gates was overdue.
 spec fn is_in_time(stored: RunRow, at: Moment) -> Bool {
