@@ -34,8 +34,8 @@ claim never uses Db.write except [
 ]
 
 claim never uses executor.add_run except [executor.start, executor.rerun]
-claim never uses executor.save except [executor.decide, executor.carry_out]
-claim never uses hosts.perform except [executor.carry_out]
+claim never uses executor.save except [executor.decide, executor.advance]
+claim never uses hosts.perform except [executor.advance]
 claim never uses hosts.apply except [hosts.perform]
 
 // A host's state may be of any size, so no run and no set-up depends on reading it.

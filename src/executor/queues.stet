@@ -69,35 +69,37 @@ const job_options = jobs.Options {
 }
 
 pub fn run_jobs() {
-  Tasks {}.run_calls(:exact, (_: Text, job: jobs.Job<Work>) => do_work(job.value), job_options)
+  Tasks {}.run_calls(:exact, (_: Text, job: jobs.Job<Work>) => commit_now(job.value), job_options)
 }
 
 pub fn run_timed_jobs() {
   TimedTasks {}.run_calls(
     :exact,
-    (_: Text, job: jobs.Job<TimedWork>) => do_on_time(job.value),
+    (_: Text, job: jobs.Job<TimedWork>) => wait_then_commit(job.value),
     job_options,
   )
 }
 
-fn do_on_time(timed: TimedWork) {
+// Has the job come again if it's early.
+fn wait_then_commit(timed: TimedWork) {
   // The work is never done early, and its job is kept until it's been done.
-  claim if succeeds { do_work returned _ }
-  claim before do_work(work) {
+  claim if succeeds { commit_now returned _ }
+  claim before commit_now(work) {
     work == timed.work and last Clock.now returned now and timed.at <= now
   }
 
   now = Clock.now()
   if now < timed.at { fail jobs.again_in(timed.at - now) }
-  do_work(timed.work)
+  commit_now(timed.work)
 }
 
-fn do_work(work: Work) {
+// Does the work in a transaction of its own.
+fn commit_now(work: Work) {
   // A job whose change isn't committed fails, and so is kept.
-  claim if succeeds { db.transaction returned _ and carry_out returned _ }
-  claim before carry_out(_, carried) { carried == work }
+  claim if succeeds { db.transaction returned _ and advance returned _ }
+  claim before advance(_, given) { given == work }
 
-  db.transaction(tx => carry_out(edit tx, work))
+  db.transaction(tx => advance(edit tx, work))
 }
 
 // ## What the claims mean
