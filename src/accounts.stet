@@ -105,6 +105,10 @@ fn list(_: Staff<Text>, paging: owned.Wanted<100>) -> Page<Listed> {
 type Disabled {}
 Disabled is tables.Shared { name = "disabled_engineer" }
 
+// The key of a lock that reruns share, and that a disabling takes alone. Without it, a rerun could
+// read the table just before a disabling, and then appear with that engineer's approval after the
+// admin had been answered. It's an advisory lock, since there's no row yet to lock. Those span the
+// whole database, so the key has the schema's name in it.
 const disabling_lock: Sql = "hashtext(current_schema() || '.disabled_engineer')"
 
 fn disable(admin: Staff<Text>, edit tx: Tx, id: Str) {
@@ -113,6 +117,8 @@ fn disable(admin: Staff<Text>, edit tx: Tx, id: Str) {
   tx.execute("insert into {Disabled.rows()} (id) values ({id}) on conflict (id) do nothing")
 }
 
+// This needs no lock. A rerun that misses an enabling only leaves an approval behind, as it would
+// have if it had come a moment sooner.
 fn enable(admin: Staff<Text>, edit tx: Tx, id: Str) {
   // The library won't touch an admin's account, but that's never disabled anyway.
   members.enable(edit tx, id, members.as_staff(admin), accounts) catch e {

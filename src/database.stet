@@ -7,10 +7,22 @@ import server/jobs_sql
 import server/members_sql
 import server/session_sql
 
-// After a failover, a try may get one of the old connections, which never answer. So others join
-// one that's slow. The limit leaves the pool the two seconds that it takes to give up on those.
+// After a failover, the pool's old connections never answer. The pool gives up on one after two
+// seconds, and closes those that have been idle as long, but a try may then get another. So several
+// tries run side by side. Four was found by trial: with fewer, the check can still fail five
+// seconds after a failover, as scenes/health.tests shows.
+const health_tries = 4
+
+// The first answer calls the other tries off, so this gap means that a healthy database is only
+// asked once. It's short, since even the last try needs the pool's two seconds within the limit.
+const gap_between_tries = 100ms
+
 pub fn is_answering() -> Bool {
-  tasks.limit_waits(3s, () => tasks.map_index(4, turn => answers_after(100ms * turn))).has(true)
+  answers = tasks.limit_waits(3s, () => {
+    tasks.map_index(health_tries, turn => answers_after(gap_between_tries * turn))
+  })
+
+  answers.has(true)
 }
 
 fn answers_after(pause: Duration) -> Bool {
@@ -124,7 +136,10 @@ pub Migrations is db.Schema {
         where rerun_of is not null
         """,
     ),
-    // An older build wouldn't run timed jobs, so runs would stand still if it served alone.
+    // A rerun reads this table to see who's disabled, and the rule after it keeps it equal to the
+    // accounts. An older build wouldn't keep it up, so it couldn't disable anyone. Blocking that
+    // build also protects the queue of timed jobs, which came in the same release with no migration
+    // of its own. An older build wouldn't run those, so runs would stand still if it served alone.
     db.step(
       "create_disabled_engineer",
       """
