@@ -1,29 +1,24 @@
 # Incident Runbook Executor
 
-An HTTP service on Postgres that carries out incident runbooks against simulated hosts. It runs each step once its prerequisites have completed, retries those that fail, and waits at gates for a second person. If a step gives up or the run is stopped, it undoes the completed steps, last first. All of it is recorded.
+When a service fails in the night, the on-call engineer follows a runbook: drain a host, flip a setting, check its health. This HTTP service carries out such runbooks on simulated hosts, so that a team can rehearse them.
 
-## Running it
-
-`stet build` writes the server to tmp/main. Give it a database on Postgres 14 or later, and a first admin:
-
-    export DATABASE_URL=postgres://localhost/runbooks
-    ADMIN_NAME=root ADMIN_PASSWORD='choose a long phrase' tmp/main
-
-It listens on 127.0.0.1:8080, unless you set `HOST` and `PORT`. `HOSTS` lists the names that it answers to. Any number of copies can share the database.
-
-To upgrade from a build that couldn't stop runs, shut down all of its copies first. One that's still serving would go on with a stopped run, and ignore a gate's timeout. It won't start again on the upgraded database.
-
-Any later build may go on serving beside this one during an upgrade, though it won't start again either. Until it's shut down, it may still carry a disabled engineer's approval over, or blame the wrong gate. It answers 500 when it's asked to disable someone, so ask this build. One that can't rerun runs carries out reruns like any other runs. But it shows no `rerun_of`, and answers 500 for a page of a record that has a carried approval.
+It runs each step once its prerequisites have completed, retries those that fail, and waits at gates for a second person's approval. If a step gives up or someone stops the run, it undoes the completed steps, last first. It records all of this in Postgres, for a later review.
 
 ## A rehearsal
 
-This needs curl and jq. Ann starts a run on a host whose health checks fail, and the admin approves its gate.
+You need Stet, Postgres 14 or later, curl and jq. Start the server from this folder, with a first admin:
+
+    ADMIN_NAME=root ADMIN_PASSWORD='choose a long phrase' stet run
+
+That starts a database of its own, and says which folder it's in. The examples expect a new one, so remove that folder to start again.
+
+Once the server says that it's ready, paste this into bash in another terminal. The admin adds an engineer, Ann. She sets up a host whose health checks fail, saves a runbook of three steps and starts a run. The admin then approves its gate.
 
     api() { token=$1 path=$2; shift 2; curl -s "127.0.0.1:8080$path" -H "Authorization: Bearer $token" "$@"; }
     login() { curl -s 127.0.0.1:8080/login --json "$1" | jq -r .token; }
 
     root=$(login '{"name": "root", "password": "choose a long phrase"}')
-    api $root /engineers --json '{"name": "ann", "password": "another long phrase"}'
+    api $root /engineers --json '{"name": "ann", "password": "another long phrase"}' | jq -r '"added \(.name)"'
     ann=$(login '{"name": "ann", "password": "another long phrase"}')
 
     api $ann /hosts/web-1 -X PUT --json '{"faults": [{"action": "check_health"}]}'
@@ -32,14 +27,60 @@ This needs curl and jq. Ann starts a run on a host whose health checks fail, and
       {"name": "flip", "host": "web", "needs": ["drain"], "is_gated": true,
        "action": {"type": "set", "setting": "mode", "value": "safe"},
        "compensation": {"type": "unset", "setting": "mode"}},
-      {"name": "check", "host": "web", "needs": ["flip"], "action": {"type": "check_health"}}]}'
-    api $ann /runs --json '{"runbook_id": 1, "hosts": {"web": "web-1"}}'
+      {"name": "check", "host": "web", "needs": ["flip"], "action": {"type": "check_health"}}]}' |
+      jq -r '"saved runbook \(.id)"'
+    api $ann /runs --json '{"runbook_id": 1, "hosts": {"web": "web-1"}}' | jq -r '"started run \(.id)"'
+
+    sleep 2
     api $root /runs/1/steps/flip/approve -X POST
-
     sleep 6
-    api $ann /runs/1/events | jq -r '.items[] | [.at, .kind, .step, .engineer] | @tsv'
+    api $ann /runs/1/events | jq -r '.items[] | [.kind, .step, .engineer | values] | join(" ")'
 
-The check gives up after three attempts, and then `flip` and `drain` are undone, in that order.
+It prints this, which ends with the run's record:
+
+    added ann
+    saved runbook 1
+    started run 1
+    run_started ann
+    action_began drain
+    action_succeeded drain
+    approved flip root
+    action_began flip
+    action_succeeded flip
+    action_began check
+    action_failed check
+    action_began check
+    action_failed check
+    action_began check
+    action_failed check
+    gave_up check
+    compensation_began flip
+    compensation_succeeded flip
+    compensation_began drain
+    compensation_succeeded drain
+    run_rolled_back
+
+The check gave up after three attempts, so `flip` and then `drain` were undone.
+
+## What's proved, and what's only tested
+
+The rules of a run are proved for every runbook and every order of events. The proofs don't cover the database or the saved jobs that move a run along. So it's only tested that a run is stored and read back faithfully, and that these promises hold through crashes and races. Those tests try a sample of the possible failures.
+
+| Promise | What's proved | What's only tested |
+|-|-|-|
+| No cycles | A runbook with a cycle fails its check. When the check names a cycle, it's a real one. | The runbook then isn't saved, and the reply has those names. |
+| Steps in order | A step never starts before its prerequisites have completed, or before its gate is approved. | |
+| A second person | Whoever started a run never approves or refuses its gates, even by a carried approval. | The server knows who is calling. |
+| Stopping | After a give-up or a stop, no step starts, no other stop counts, and the run never succeeds. | The run shows the right `cause`. |
+| Undoing | Only completed steps are undone, last first. A compensation that has succeeded is never tried again, and a run isn't `rolled_back` until every one that's owed has succeeded. | Each action and compensation takes effect on its host just once. |
+| No stalls | A run that's `running` or `rolling_back` always has something to do next. | That gets done, even after a crash. |
+| Timeouts | Once an unapproved gate's time is up, no step starts and no approval, refusal or abort counts. No gate expires early, and the earliest deadline expires first. | The expiry is recorded promptly. |
+| Reruns | Only a run that's `rolled_back` is rerun. It keeps no approval after a stop. After a give-up, it keeps all but the caller's and those of the engineers who were found to be disabled. | The right engineers are found. A run is rerun at most once, and stays as it was. |
+| The record | Every start, approval, stop, attempt and ending is sent to the record, with its time and any engineer or host. | The record is saved with the change, and can't be altered. |
+
+Take anything else on this page as only tested. That includes accounts and who may do what, how hosts behave, how exact the times are, the health check, the replies and the log.
+
+`stet prove` checks the proofs, and `stet test --scripts` runs the tests.
 
 ## Stopping a run
 
@@ -51,10 +92,15 @@ There are three ways to stop a run:
 
 This goes on from the rehearsal:
 
-    api $ann /runs --json '{"runbook_id": 1, "hosts": {"web": "web-1"}}'
+    api $ann /runs --json '{"runbook_id": 1, "hosts": {"web": "web-1"}}' | jq -r '"started run \(.id)"'
     sleep 1
     api $root /runs/2/steps/flip/refuse --json '{"reason": "Peak traffic"}'
-    api $ann /runs/2 | jq .cause
+    api $ann /runs/2 | jq -c '.cause | {kind, step, engineer, reason}'
+
+It prints:
+
+    started run 2
+    {"kind":"gate_refused","step":"flip","engineer":"root","reason":"Peak traffic"}
 
 A stop works as a give-up does. No step starts or is tried again, an attempt that's under way may end, and then the completed steps are undone, last first. The step whose gate stopped the run is `refused` or `expired`, and others that won't go on are `canceled`. A stopped run can't be resumed.
 
@@ -65,9 +111,14 @@ Only the first cause counts. After it, an abort, an approval or a refusal gets 4
 Any engineer may rerun a run that's `rolled_back`. That starts a new run of the same runbook on the same hosts, with the caller as its starter, and with the old run's id as its `rerun_of`. Every step starts afresh, and the old run stays as it was. This goes on from the rehearsal:
 
     api $ann /hosts/web-1 -X PUT --json '{}'
-    api $ann /runs/1/rerun -X POST
+    api $ann /runs/1/rerun -X POST | jq -r '"started run \(.id)"'
     sleep 1
-    api $ann /runs/3 | jq '{status, rerun_of, approved_by: .steps[1].approved_by}'
+    api $ann /runs/3 | jq -c '{status, rerun_of, approved_by: .steps[1].approved_by}'
+
+With the host mended, the rerun succeeds on the approval that the admin gave before:
+
+    started run 3
+    {"status":"succeeded","rerun_of":1,"approved_by":"root"}
 
 - **After a give-up, approvals carry over,** so those gates don't wait again. Straight after `run_started`, the new record has an `approval_carried` event for each, with its `step` and `engineer`.
 - **The caller's own approvals don't,** since nobody approves a run that they started. To keep them all, have someone who gave none of them ask for the rerun.
@@ -161,59 +212,19 @@ All routes but `/login` and `/healthz` need a bearer token. A list has `items`, 
 - **A run's `status`** is `running`, `awaiting_approval`, `succeeded`, `rolling_back` or `rolled_back`.
 - **A runbook or a run that can't work** gets 422, with the `names` of the steps, roles or hosts at fault, as in `{"error": "…", "code": "cycle", "names": ["a", "b"]}`.
 
-## What's proved, and what's tested
+## Deploying it
 
-A run moves on by *tasks*: beginning an attempt, ending one, or expiring a gate. A task is *due* when the rules call for it, and a saved job carries it out at its time. A gate is *overdue* if its deadline has come without an approval.
+`stet build` writes the server to tmp/main. Give it a database on Postgres 14 or later, and a first admin:
 
-These are proved of the rules in src/engine.stet, for every runbook and every order of events:
+    export DATABASE_URL=postgres://localhost/runbooks
+    ADMIN_NAME=root ADMIN_PASSWORD='choose a long phrase' tmp/main
 
-- A step never starts before its prerequisites have completed, or before its gate is approved.
-- Whoever started a run never approves or refuses its gates, even by a carried approval.
-- Until a step gives up, the run is stopped or a gate is overdue, anyone but its starter can approve or refuse a gate that hasn't been approved. Until then, anyone can abort the run, unless it has succeeded.
-- A step gives up just when its last attempt fails. After that, or after a stop, no step starts or is tried again, no gate opens and no other stop counts.
-- A gate's deadline is its timeout after the run reached it, and never moves. A gate only expires if it's overdue and the run isn't being undone. One that waits with a timeout always has a task to expire it. If several are overdue, the one with the earliest deadline expires, or in a tie the first in the run's order.
-- Only a step that completed is compensated, and only after a give-up or a stop. Its compensation doesn't start until those of all the steps that completed later have succeeded.
-- An action or a compensation that has succeeded is never tried again, and a run isn't `rolled_back` until every compensation that's owed has succeeded.
-- Until a give-up or a stop, every step that's ready is due to start. A run that's `running` or `rolling_back` always has a task that's due.
-- Beginning an attempt, ending one or approving a gate leaves every other step's attempts and approval as they were, and a stop leaves every step's. A task that's been done is never due again.
-- A run is `rolling_back` or `rolled_back` just when it was stopped or a step has given up, and then it never succeeds. Otherwise it's `awaiting_approval` just when a step waits for nothing but its gate. One that has ended has no task that's due and no gate that can be approved.
-- A rerun can be made of any run that's `rolled_back`, and of no other. It has the same plan, no attempts and fresh timeouts. After a stop, it has none of the old run's approvals. After a give-up, it has them all but those that the new starter gave and those of the engineers who were found to be disabled.
+It listens on 127.0.0.1:8080, unless you set `HOST` and `PORT`. `HOSTS` lists the names that it answers to. Any number of copies can share the database.
 
-These are proved of checking a runbook, in src/plans.stet:
+### Upgrading
 
-- A runbook with a cycle gets no plan. One is only refused for a cycle, a repeated name, an unknown prerequisite or a timeout without a gate that it really has, and the check always ends with an answer.
-- The names given for a cycle are steps that each need the next, with the last needing the first, and none is given twice.
-- A runbook with a timeout on a step that has no gate gets no plan. The names given for that are those of just such steps, and all of them.
-- A plan has just the steps that were written, each after those that it needs.
+Any build that can enable an engineer again may serve beside this one. Older ones need some care.
 
-That the route saves the plan, and puts those names in its reply, is only tested.
+To upgrade from a build that couldn't stop runs, shut down all of its copies first. One that's still serving would go on with a stopped run, and ignore a gate's timeout. It won't start again on the upgraded database.
 
-These are proved of the code that saves a run, in src/executor.stet and the modules around it:
-
-- A run is started with the plan that was looked up for the request's runbook, and only once the request's hosts have passed their check. The check itself is only tested, and so is that the run is saved with those hosts and that runbook's id.
-- A rerun is made from the old run's state, runbook and hosts, while that run is locked, and only if a search under that lock found no other rerun. The search itself is only tested.
-- A rerun starts with no approval from an engineer who was found to be disabled, by a look that comes after the wait for the old run's lock. Finding them is only tested, and so is that nobody is disabled between that look and the rerun's commit.
-- A new run's record begins with its start, and then has an event for each approval that it starts with, in the order of its steps.
-- A run is only changed from the row that the same transaction has locked.
-- A change that starts a run, or makes a task due, adds that task's job. A job only finishes once its task has been done, isn't due, or has been given a new job.
-- A job that was given a time does nothing until the server's clock has reached it. That it was given the right time is only tested.
-- No gate is approved or refused, no run is aborted and no step starts if a gate of that run is overdue. No attempt ends between a deadline and its expiry. These go by a time that the change read from the server's clock. Only for an approval is it proved that the clock is read after the wait for a lock, so that the wait counts against the deadline.
-- A host is only asked to act at the end of an attempt, and at most once in that transaction. It's the host and the action that the step names, and the outcome that's saved is the host's.
-- Each start, approval, stop, beginning or end of an attempt, give-up and ending is recorded by the change that makes it, with any engineer, reason or host, and a time read from the clock during that change. The engineer's name is the one that was looked up for the caller.
-- An attempt's outcome is decided once, from the faults in the host's row that the same transaction has locked.
-- An attempt that succeeds applies its action to its host once. A failed one applies nothing, and nothing but an attempt applies an action.
-- Only a request to show a host calls the function that reads its whole state.
-
-The proofs don't cover what the SQL statements say, or what the database and the job queue do. These are only tested:
-
-- That a transaction is saved whole or not at all, that the right rows are read and locked, that a new run's row holds its state, and that a run is read back as it was saved.
-- That a job reaches the queue as it was given, is run at its time, and is retried after a crash or a failure.
-- And so, that a run goes on to its end, and each action and compensation takes effect just once, through crashes, lost replies and races. Those tests compare the record with the spec's rules and with the hosts. The simulations try a sample of the possible faults, and `stet test --for 10m` tries more.
-- That a refusal, an abort or the end of an attempt doesn't get ahead of a deadline that passes while it waits for a lock.
-- That a gate expires soon after its deadline, that just one of several stops that race is saved, and that the `cause` that's shown is the record's first stop or give-up.
-- That just one of several reruns that race is saved, that a repeated key gets the same one, and that the old run and its record stay as they were.
-- That only an admin sees the list of accounts, that it has every account and no secret, that disabling shuts an engineer out, and that enabling lets them back in without their old tokens.
-- That delays, waits and timeouts are never cut short and run over as little as is said above, that a waiting server is nearly idle, and that `/healthz` follows the database.
-- Who the caller is, which attempts a host's faults fail, what each action does to a host, that setting up a host again leaves its state alone, the waits between attempts, which reasons are accepted, the replies and the log.
-
-Four things are checked at run time. A run or a plan that's read from the database is tested against the rules about its state, such as that it has no cycle. Postgres refuses to change or delete an event in the record. It refuses a second rerun of a run. And it refuses a change that would make a rerun's list of disabled engineers differ from the accounts.
+A later build that couldn't enable an engineer again may go on serving beside this one during an upgrade, though it won't start again either. Until it's shut down, it may still carry a disabled engineer's approval over, or blame the wrong gate. It answers 500 when it's asked to disable someone, so ask this build. One that can't rerun runs carries out reruns like any other runs. But it shows no `rerun_of`, and answers 500 for a page of a record that has a carried approval.
