@@ -105,14 +105,8 @@ pub fn decide(edit tx: Tx, run_id: Int, engineer: Str, decision: Decision) {
   stored = error.found(tx.find_for_update<RunRow>(Runs.rows(), run_id))
   var run = copy stored.state.value
   at = Clock.now()
-  event = apply_decision(
-    edit run,
-    run_id,
-    engineer,
-    decision,
-    at,
-  ) catch engine.Rejection(rejection) {
-    fail error_for(rejection)
+  event = apply_decision(edit run, run_id, engineer, decision, at) catch engine.Rejection(why) {
+    fail error_for(why)
   }
 
   save(edit tx, stored, run, [event])
